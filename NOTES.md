@@ -1,0 +1,21 @@
+# Notes
+
+## Open questions about the spec
+- **Does the base count against the slot limit?** We say no. `x` belongs to the caller: a recipe
+  may read it at any time and never writes it. Every other value, the result included, takes a
+  slot. So one slot is enough for square-and-multiply, and every limit from 1 up can be met.
+- **May a step write to a slot that it reads?** We say yes, as in `t1 = t1 * x`. A library whose
+  multiplication can't work in place needs one more buffer than the recipe names.
+- **Which square-and-multiply is "plain"?** The left-to-right one: a squaring for each bit after the
+  first, and a multiplication for each one bit after the first.
+
+## Rules that must always hold
+1. The recipe gives me exactly the power that I asked for.
+2. No step reads a slot after the value that it needs there has been overwritten.
+3. The recipe never uses more slots than I allowed.
+4. At my costs, the recipe is never dearer than plain square-and-multiply.
+5. The demonstration's answer is the true power of my base, modulo my modulus.
+6. The recipe has no step whose value goes unused.
+
+## Other rules
+- An exponent of 0 is refused, since no addition chain reaches it. An exponent of 1 has no steps.
