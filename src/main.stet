@@ -1,0 +1,30 @@
+// powchain EXPONENT [OPTIONS]
+import big { Nat }
+import cli
+import ./chain
+import ./costs { Cost, Costs, cost_text }
+
+type CostOption = Cost where 0 <= it <= 1_000_000, "must be from 0 to 1000000"
+
+// Finds a short sequence of squarings and multiplications that raises x to a fixed power.
+data Options {
+  exponent: Nat,
+  square: CostOption = 1,    // the cost of one squaring
+  multiply: CostOption = 1,  // the cost of one multiplication
+}
+
+Options is cli.Cli {
+  exponent as "EXPONENT", square as "--square COST", multiply as "--multiply COST"
+}
+
+fn main() -> u8 {
+  options = cli.read<Options>("powchain") catch e { return cli.report(e) }
+  if options.exponent.is_zero() {
+    return cli.report(cli.invalid("powchain", "the exponent must be at least 1"))
+  }
+
+  prices = Costs { square: options.square.units, multiply: options.multiply.units }
+  counts = chain.square_and_multiply(options.exponent).counts()
+  Console.print("cost {cost_text(prices.of_counts(counts))}")
+  0
+}

@@ -1,0 +1,20 @@
+// These tests run the real main on a simulated machine.
+import server/scenarios { CommandResult, run_command }
+
+fn with_tool(scene: fn()) { scenarios.run(main, autostart: false, scene) }
+
+test "a chain is priced at the user's costs" with scenarios {
+  with_tool(() => {
+    expect run_command("11") == CommandResult { stdout: "cost 5\n" }
+    expect run_command("11 --square 0.8 --multiply 2") == CommandResult { stdout: "cost 6.4\n" }
+  })
+}
+
+test "a number that's out of range is refused" with scenarios {
+  with_tool(() => {
+    for arguments in ["0", "5 --square=-1", "5 --multiply 1000000.001", "5 --square 0.0001"] {
+      refusal = run_command(arguments)
+      expect refusal.exit_code == 2 and refusal.stdout == ""
+    }
+  })
+}
