@@ -1,8 +1,11 @@
 // powchain EXPONENT [OPTIONS]
 import big { Nat }
 import cli
+import io
 import ./chain
-import ./costs { Cost, Costs, cost_text }
+import ./costs { Cost, Costs }
+import ./recipe
+import ./report
 
 type CostOption = Cost where 0 <= it <= 1_000_000, "must be from 0 to 1000000"
 
@@ -24,7 +27,10 @@ fn main() -> u8 {
   }
 
   prices = Costs { square: options.square.units, multiply: options.multiply.units }
-  counts = chain.square_and_multiply(options.exponent).counts()
-  Console.print("cost {cost_text(prices.of_counts(counts))}")
+  found = recipe.assign_slots(chain.square_and_multiply(options.exponent))
+  io.write_stdout(report.recipe_text(found, prices)) catch e {
+    return io.report(3, "powchain: the output is incomplete: {e}")
+  }
+
   0
 }

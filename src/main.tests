@@ -1,12 +1,12 @@
 // These tests run the real main on a simulated machine.
-import server/scenarios { CommandResult, run_command }
+import server/scenarios { run_command }
 
 fn with_tool(scene: fn()) { scenarios.run(main, autostart: false, scene) }
 
 test "a chain is priced at the user's costs" with scenarios {
   with_tool(() => {
-    expect run_command("11") == CommandResult { stdout: "cost 5\n" }
-    expect run_command("11 --square 0.8 --multiply 2") == CommandResult { stdout: "cost 6.4\n" }
+    expect run_command("11").stdout.contains("cost 5\n")
+    expect run_command("11 --square 0.8 --multiply 2").stdout.contains("cost 6.4\n")
   })
 }
 

@@ -1,6 +1,7 @@
 // Slow and obvious versions for the tests, and the inputs that they share.
 import big { Nat }
 import ./chain { Chain }
+import ./recipe { Recipe }
 
 pub fn nat(n: Int) -> Nat { Nat.from_u64(u64(n)) }
 
@@ -26,19 +27,53 @@ pub fn exponent_with(shape: Shape) -> Nat {
   Nat.parse_radix(digits, 2, digits.size) else panic("these are binary digits")
 }
 
+// A step whose operands are still to be fitted to the entries before it.
+pub data Draw { left: u8, right: u8, squarings: u8? }
+
+pub fn chain_from(draws: [Draw]) -> Chain {
+  var chain = Chain {}
+  for index, draw in draws {
+    left = index - Int(draw.left) % (index + 1)
+    right = Int(draw.right) % (index + 1)
+    chain.steps.push(match draw.squarings {
+      some(times) => :square(left, 1 + Int(times) % 5)
+      none => :multiply(left, right)
+    })
+  }
+
+  chain
+}
+
+fn doubled(exponent: Nat, times: Size) -> Nat {
+  var sum = copy exponent
+  for _ in 0..times { sum = sum.add(sum) }
+  sum
+}
+
 // Returns the exponent of the chain's last entry, using nothing but additions.
 pub fn exponent_reached(chain: Chain) -> Nat {
   var entries: List<Nat> = [nat(1)]
   for step in chain.steps {
-    match step {
-      :square(entry, times) => {
-        var doubled = copy entries[entry]
-        for _ in 0..times { doubled = doubled.add(doubled) }
-        entries.push(doubled)
-      }
-      :multiply(left, right) => entries.push(entries[left].add(entries[right]))
-    }
+    entries.push(match step {
+      :square(entry, times) => doubled(entries[entry], times)
+      :multiply(left, right) => entries[left].add(entries[right])
+    })
   }
 
   entries[entries.size - 1]
+}
+
+// Follows a recipe as its reader would, with whatever each slot holds at the time.
+pub fn exponent_in_slots(recipe: Recipe) -> Nat {
+  var held = Map.of_pairs([(0, nat(1))]), latest = nat(1)
+  for index, step in recipe.chain.steps {
+    latest = match step {
+      :square(entry, times) => doubled(held[recipe.slots[entry]], times)
+      :multiply(left, right) => held[recipe.slots[left]].add(held[recipe.slots[right]])
+    }
+
+    held[recipe.slots[index + 1]] = latest
+  }
+
+  latest
 }

@@ -1,0 +1,60 @@
+// The text that the command prints.
+import big { Nat }
+import ./costs { Costs, cost_text }
+import ./recipe { Recipe, Slot }
+
+const comment_column = 24
+
+fn slot_name(slot: Slot) -> Text {
+  if slot == 0 { "x" } else { "t{slot}" }
+}
+
+// Describes a positive exponent in a few characters, however long it is.
+fn brief(exponent: Nat) -> Text {
+  bits = exponent.bit_length()
+  if bits <= 16 { return exponent.decimal() }
+
+  zeros = exponent.trailing_zeros() else panic("an exponent is positive")
+  if zeros == bits - 1 { return "2^{zeros}" }
+  if exponent.count_ones() == bits - zeros {
+    return if zeros == 0 { "2^{bits} - 1" } else { "2^{bits} - 2^{zeros}" }
+  }
+
+  digits = bits.ceil_div(4)
+  if digits <= 16 { return "0x{exponent.to_radix(16)}" }
+  head = exponent.shr(4 * (digits - 6)).to_radix(16)
+  tail = exponent.low_bits(24).to_radix(16).pad_start(6, '0')
+  "0x{head}...{tail} ({bits} bits)"
+}
+
+// Lists the steps, each with the exponent that it reaches.
+pub fn recipe_text(recipe: Recipe, costs: Costs) -> Text {
+  counts = recipe.chain.counts()
+  var text = "Recipe: {counts.squarings.with_noun("squaring", "squarings")}, "
+  text.add("{counts.multiplications.with_noun("multiplication", "multiplications")}, ")
+  text.add("{recipe.slot_count().with_noun("slot", "slots")}, ")
+  text.add("cost {cost_text(costs.of_counts(counts))}\n")
+
+  slots = recipe.slots
+  var exponents = List.filled(recipe.slot_count() + 1, Nat.from_u64(1))
+  for index, step in recipe.chain.steps {
+    (operation, exponent) = match step {
+      :square(entry, times) => (
+        "{slot_name(slots[entry])}^{if times == 1 { "2" } else { "(2^{times})" }}",
+        exponents[slots[entry]].shl(times),
+      )
+      :multiply(left, right) => (
+        "{slot_name(slots[left])} * {slot_name(slots[right])}",
+        exponents[slots[left]].add(exponents[slots[right]]),
+      )
+    }
+
+    target = slots[index + 1]
+    assignment = "{slot_name(target)} = {operation}"
+    text.add("  {assignment.pad_end(comment_column)} # {brief(exponent)}\n")
+    exponents[target] = exponent
+  }
+
+  text.add("  return {slot_name(slots[recipe.chain.steps.size])}\n")
+  text
+}
