@@ -12,7 +12,13 @@ test "a chain is priced at the user's costs" with scenarios {
 
 test "a number that's out of range is refused" with scenarios {
   with_tool(() => {
-    for arguments in ["0", "5 --square=-1", "5 --multiply 1000000.001", "5 --square 0.0001"] {
+    for arguments in [
+      "0",
+      "5 --slots 0",
+      "5 --square=-1",
+      "5 --multiply 1000000.001",
+      "5 --square 0.0001",
+    ] {
       refusal = run_command(arguments)
       expect refusal.exit_code == 2 and refusal.stdout == ""
     }
