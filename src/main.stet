@@ -1,8 +1,10 @@
-// powchain EXPONENT [OPTIONS]
+// powchain [EXPONENT] [OPTIONS]
 import big { Nat }
 import cli
 import io
+import system
 import ./costs { Cost, Costs }
+import ./formula
 import ./planner
 import ./report
 import ./rules { Request }
@@ -12,26 +14,54 @@ type CostOption = Cost where 0 <= it <= 1_000_000, "must be from 0 to 1000000"
 
 // Finds a short sequence of squarings and multiplications that raises x to a fixed power.
 data Options {
-  exponent: Nat,
+  exponent: Text?,           // as in 65537, 0xffed or "2^255 - 21"; standard input if left out
   slots: SlotsOption = 8,    // how many values may be stored at once, apart from x
   square: CostOption = 1,    // the cost of one squaring
   multiply: CostOption = 1,  // the cost of one multiplication
 }
 
 Options is cli.Cli {
-  exponent as "EXPONENT", square as "--square COST", multiply as "--multiply COST"
+  exponent as "EXPONENT",
+  slots as "--slots N",
+  square as "--square COST",
+  multiply as "--multiply COST"
+}
+
+type BadInput { message: Text }
+
+fn read_number(name: Str, text: Str) -> Nat {
+  formula.parse(text) catch e { fail BadInput { message: "can't read the {name}: {e}" } }
+}
+
+fn read_positive(name: Str, text: Str) -> Nat {
+  number = read_number(name, text)
+  if number.is_zero() { fail BadInput { message: "the {name} must be at least 1" } }
+  number
+}
+
+fn read_exponent(options: Options) -> Nat {
+  if options.exponent is some(text) { return read_positive("exponent", text) }
+  piped = io.read_stdin() catch e { fail BadInput { message: "can't read the exponent: {e}" } }
+  read_positive("exponent", piped.utf8_lossy())
+}
+
+fn run(options: Options) -> Text fails BadInput {
+  request = Request {
+    exponent: read_exponent(options),
+    costs: Costs { square: options.square.units, multiply: options.multiply.units },
+    slot_limit: options.slots,
+  }
+
+  report.recipe_text(planner.plan(request), request.costs)
 }
 
 fn main() -> u8 {
   options = cli.read<Options>("powchain") catch e { return cli.report(e) }
-  if options.exponent.is_zero() {
-    return cli.report(cli.invalid("powchain", "the exponent must be at least 1"))
+  output = run(options) catch e {
+    return io.report(2, "powchain: {system.unquoted_line(e.message)}")
   }
 
-  prices = Costs { square: options.square.units, multiply: options.multiply.units }
-  request = Request { exponent: options.exponent, costs: prices, slot_limit: options.slots }
-  found = planner.plan(request)
-  io.write_stdout(report.recipe_text(found, prices)) catch e {
+  io.with_stdout(add => add(output)) catch e {
     return io.report(3, "powchain: the output is incomplete: {e}")
   }
 

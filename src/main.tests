@@ -1,5 +1,5 @@
 // These tests run the real main on a simulated machine.
-import server/scenarios { run_command }
+import server/scenarios { CommandResult, run_command }
 
 fn with_tool(scene: fn()) { scenarios.run(main, autostart: false, scene) }
 
@@ -21,6 +21,19 @@ test "a number that's out of range is refused" with scenarios {
     ] {
       refusal = run_command(arguments)
       expect refusal.exit_code == 2 and refusal.stdout == ""
+    }
+  })
+}
+
+test "the exponent may be a formula, and may come from standard input" with scenarios {
+  with_tool(() => {
+    expected = run_command("29")
+    expect expected.exit_code == 0
+    expect run_command("2^5-3") == expected
+    expect run_command("", input: "0x1d\n") == expected
+    expect run_command("7/2") == CommandResult {
+      exit_code: 2,
+      stderr: "powchain: can't read the exponent: the division leaves a remainder, on line 1, column 2\n",
     }
   })
 }
