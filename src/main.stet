@@ -4,6 +4,7 @@ import cli
 import io
 import system
 import ./costs { Cost, Costs }
+import ./demonstration
 import ./formula
 import ./planner
 import ./report
@@ -14,10 +15,12 @@ type CostOption = Cost where 0 <= it <= 1_000_000, "must be from 0 to 1000000"
 
 // Finds a short sequence of squarings and multiplications that raises x to a fixed power.
 data Options {
-  exponent: Text?,           // as in 65537, 0xffed or "2^255 - 21"; standard input if left out
-  slots: SlotsOption = 8,    // how many values may be stored at once, apart from x
-  square: CostOption = 1,    // the cost of one squaring
-  multiply: CostOption = 1,  // the cost of one multiplication
+  exponent: Text?,              // as in 65537, 0xffed or "2^255 - 21"; standard input if left out
+  slots: SlotsOption = 8,       // how many values may be stored at once, apart from x
+  square: CostOption = 1,       // the cost of one squaring
+  multiply: CostOption = 1,     // the cost of one multiplication
+  base: Text = "3",             // the x to demonstrate the recipe on
+  modulus: Text = "2^521 - 1",  // the demonstration's modulus
 }
 
 Options is cli.Cli {
@@ -46,13 +49,23 @@ fn read_exponent(options: Options) -> Nat {
 }
 
 fn run(options: Options) -> Text fails BadInput {
+  base = read_number("base", options.base)
+  modulus = read_positive("modulus", options.modulus)
   request = Request {
     exponent: read_exponent(options),
     costs: Costs { square: options.square.units, multiply: options.multiply.units },
     slot_limit: options.slots,
   }
 
-  report.recipe_text(planner.plan(request), request.costs)
+  recipe = planner.plan(request)
+  power = demonstration.follow(recipe, base, modulus)
+  if big.pow_mod(base, request.exponent, modulus) != power {
+    panic("the recipe disagrees with a direct modular power")
+  }
+
+  [report.recipe_text(recipe, request.costs), report.demonstration_text(base, modulus, power)].join(
+    "\n"
+  )
 }
 
 fn main() -> u8 {

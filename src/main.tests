@@ -37,3 +37,13 @@ test "the exponent may be a formula, and may come from standard input" with scen
     }
   })
 }
+
+test "the recipe is demonstrated on the user's numbers" with scenarios {
+  with_tool(() => {
+    expect run_command("10 --base 2 --modulus 10^3").stdout
+      .ends_with("  x       = 2\n  modulus = 1000\n  result  = 24\n")
+    expect run_command("4").stdout.ends_with("  result  = 81\n")
+    expect run_command("4 --modulus 0")
+      == CommandResult { exit_code: 2, stderr: "powchain: the modulus must be at least 1\n" }
+  })
+}

@@ -58,3 +58,13 @@ pub fn recipe_text(recipe: Recipe, costs: Costs) -> Text {
   text.add("  return {slot_name(slots[recipe.chain.steps.size])}\n")
   text
 }
+
+pub fn demonstration_text(base: Nat, modulus: Nat, power: Nat) -> Text {
+  """
+    Demonstration, which agrees with a direct modular power:
+      x       = {base}
+      modulus = {modulus}
+      result  = {power}
+
+    """
+}
