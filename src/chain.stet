@@ -65,3 +65,43 @@ pub fn Chain.counts(self) -> Counts {
 
   counts
 }
+
+// Counts how often each entry is read on the way to `goal`, which itself counts as read once.
+pub fn Chain.reads_toward(self, goal: Entry) -> List<Int> {
+  var reads = List.filled(@steps.size + 1, 0)
+  reads[goal] = 1
+  for index in reverse 0..goal {
+    if reads[index + 1] == 0 { continue }
+    (left, right) = @steps[index].operands()
+    reads[left] += 1
+    if right != left { reads[right] += 1 }
+  }
+
+  reads
+}
+
+// Returns a chain that ends at `goal`, without the steps that it doesn't need. Neighboring
+// squarings are joined if nothing else reads the value between them.
+pub fn Chain.pruned(self, goal: Entry) -> Chain {
+  reads = @reads_toward(goal)
+  var kept = List<Step>(), moved_to = List<Entry>.filled(goal + 1, input)
+  kept.reserve(goal)
+  for index, step in @steps[..goal] {
+    if reads[index + 1] == 0 { continue }
+    match step {
+      :multiply(left, right) => kept.push(:multiply(moved_to[left], moved_to[right]))
+      :square(entry, times) => {
+        is_only_read = reads[entry] == 1 and moved_to[entry] == kept.size
+        if is_only_read and kept.last() is some(:square(source, earlier)) {
+          kept[kept.size - 1] = :square(source, earlier + times)
+        } else {
+          kept.push(:square(moved_to[entry], times))
+        }
+      }
+    }
+
+    moved_to[index + 1] = kept.size
+  }
+
+  Chain { steps: kept }
+}

@@ -1,4 +1,4 @@
-import ./model { Shape, exponent_reached, exponent_with, nat }
+import ./model { Draw, Shape, chain_from, exponent_reached, exponent_with, nat, uses_every_step }
 
 expect square_and_multiply(nat(1)).steps == []
 expect square_and_multiply(nat(0b1001_00)).steps == [:square(0, 3), :multiply(1, 0), :square(2, 2)]
@@ -9,4 +9,24 @@ test "square-and-multiply squares for each bit and multiplies for each one" (sha
   expect exponent_reached(chain) == exponent
   expect chain.counts()
     == Counts { squarings: exponent.bit_length() - 1, multiplications: exponent.count_ones() - 1 }
+}
+
+test "pruning keeps the goal's exponent, and leaves no unused step" (draws: List<Draw>, back: u8) {
+  chain = chain_from(draws)
+  goal = chain.steps.size - Int(back) % (chain.steps.size + 1)
+  pruned = chain.pruned(goal)
+  expect exponent_reached(pruned) == exponent_reached(Chain { steps: chain.steps[..goal] })
+  expect uses_every_step(pruned)
+  expect pruned.counts().squarings <= chain.counts().squarings
+  expect pruned.counts().multiplications <= chain.counts().multiplications
+}
+
+test "squarings are joined only if the value between them isn't needed" {
+  // The entries are 1, 2, 8, 3, 9 and 11.
+  chain = Chain {
+    steps: [:square(0, 1), :square(1, 2), :multiply(1, 0), :multiply(2, 0), :multiply(2, 3)],
+  }
+
+  expect chain.pruned(4).steps == [:square(0, 3), :multiply(1, 0)]
+  expect chain.pruned(5).steps == [:square(0, 1), :square(1, 2), :multiply(1, 0), :multiply(2, 3)]
 }

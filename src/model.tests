@@ -77,3 +77,16 @@ pub fn exponent_in_slots(recipe: Recipe) -> Nat {
 
   latest
 }
+
+// Returns true if every entry but the last is read by some step.
+pub fn uses_every_step(chain: Chain) -> Bool {
+  var unread = Set<Int>()
+  for index, step in chain.steps {
+    unread.add(index)
+    (left, right) = step.operands()
+    _ = unread.swap_remove(left)
+    _ = unread.swap_remove(right)
+  }
+
+  unread.is_empty()
+}
