@@ -57,15 +57,19 @@ fn run(options: Options) -> Text fails BadInput {
     slot_limit: options.slots,
   }
 
-  recipe = planner.plan(request)
-  power = demonstration.follow(recipe, base, modulus)
+  plan = planner.plan(request)
+  power = demonstration.follow(plan.recipe, base, modulus)
   if big.pow_mod(base, request.exponent, modulus) != power {
     panic("the recipe disagrees with a direct modular power")
   }
 
-  [report.recipe_text(recipe, request.costs), report.demonstration_text(base, modulus, power)].join(
-    "\n"
-  )
+  sections = [
+    report.request_text(request),
+    report.comparison_text(plan),
+    report.recipe_text(plan.recipe, request.costs),
+    report.demonstration_text(base, modulus, power),
+  ]
+  sections.join("\n")
 }
 
 fn main() -> u8 {

@@ -1,18 +1,59 @@
-// Finds the cheapest recipe that it can for a request.
-import ./chain
-import ./recipe { Recipe, assign_slots }
+// Tries each method on a request, and picks the cheapest recipe.
+import ./candidate { Candidate }
+import ./chain { Chain, square_and_multiply }
+import ./recipe { Recipe }
 import ./rules { Request, cost_of, keeps_to_slots, never_reads_overwritten, plain_cost_of, reached }
+import ./seeds
+import ./tables { Table }
+import ./terms { Bits }
 
-pub fn plan(request: Request) -> Recipe {
+pub table Method | title: Str {
+  plain          | "square-and-multiply"
+  windows        | "sliding windows"
+}
+
+// A method's best recipe within the slot limit, if it has one.
+pub data Finding { method: Method, best: Candidate? }
+
+pub data Plan { findings: List<Finding>, method: Method, recipe: Recipe }
+
+pub fn plan(request: Request) -> Plan {
   require not request.exponent.is_zero()
 
-  claim reached(result) == request.exponent.value()
-  claim never_reads_overwritten(result)
-  claim keeps_to_slots(result, request.slot_limit)
-  claim cost_of(result.chain.steps, request.costs)
+  claim reached(result.recipe) == request.exponent.value()
+  claim never_reads_overwritten(result.recipe)
+  claim keeps_to_slots(result.recipe, request.slot_limit)
+  claim cost_of(result.recipe.chain.steps, request.costs)
     <= plain_cost_of(request.exponent.value(), request.costs)
 
-  found = assign_slots(chain.square_and_multiply(request.exponent))
-  if not request.accepts(found) { panic("a search made a recipe that breaks the rules") }
-  found
+  findings = search(request)
+  (method, recipe) = cheapest(findings)
+  if not request.accepts(recipe) { panic("a search made a recipe that breaks the rules") }
+  Plan { findings, method, recipe }
+}
+
+fn search(request: Request) -> List<Finding> {
+  bits = Bits(request.exponent)
+  windows = seeds.ranked(seeds.window_tables(bits, request.slot_limit), bits, request)
+  [
+    finding(:plain, square_and_multiply(request.exponent), request),
+    finding(:windows, first_chain(windows, bits, request), request),
+  ]
+}
+
+fn first_chain(ranked: [Table], bits: Bits, request: Request) -> Chain? {
+  ranked.first().map(table => table.chain_for(bits, request.costs))
+}
+
+fn finding(method: Method, take chain: Chain?, request: Request) -> Finding {
+  Finding { method, best: chain.map(found => Candidate(found, request.costs)) }
+}
+
+// A tie goes to the earlier method, which is the simpler.
+fn cheapest(findings: [Finding]) -> (Method, Recipe) {
+  entrants = findings.filter_map(each => each.best.map(best => (each.method, best)))
+  (method, best) = entrants.min_by(((_, candidate)) => candidate.score)
+    else panic("square-and-multiply fits any limit")
+
+  (method, best.recipe)
 }

@@ -1,7 +1,10 @@
 // The text that the command prints.
 import big { Nat }
+import unicode
 import ./costs { Costs, cost_text }
+import ./planner { Plan }
 import ./recipe { Recipe, Slot }
+import ./rules { Request }
 
 const comment_column = 24
 
@@ -25,6 +28,35 @@ fn brief(exponent: Nat) -> Text {
   head = exponent.shr(4 * (digits - 6)).to_radix(16)
   tail = exponent.low_bits(24).to_radix(16).pad_start(6, '0')
   "0x{head}...{tail} ({bits} bits)"
+}
+
+pub fn request_text(request: Request) -> Text {
+  """
+    Exponent: {brief(request.exponent)}
+    Costs: {cost_text(request.costs.square)} to square, {cost_text(request.costs.multiply)} to multiply
+    Slot limit: {request.slot_limit}
+
+    """
+}
+
+// Sets each method's best recipe beside the others.
+pub fn comparison_text(plan: Plan) -> Text {
+  var rows: List<List<Text>> = [["method", "squarings", "multiplications", "slots", "cost"]]
+  for finding in plan.findings {
+    var row: List<Text> = [finding.method.title]
+    if finding.best is some(best) {
+      counts = best.recipe.chain.counts()
+      row += ["{counts.squarings}", "{counts.multiplications}", "{best.score.slots}"]
+      row.push(cost_text(best.score.cost))
+    } else {
+      row += ["-", "-", "-", "-"]
+    }
+
+    if finding.method == plan.method { row.push("<- chosen") }
+    rows.push(row)
+  }
+
+  unicode.format_table(rows, [:left, :right, :right, :right, :right])
 }
 
 // Lists the steps, each with the exponent that it reaches.

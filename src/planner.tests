@@ -1,0 +1,48 @@
+import ./costs { Costs }
+import ./formula
+import ./model { Shape, exponent_in_slots, exponent_with, nat, uses_every_step }
+
+const unit_costs = Costs { square: 1, multiply: 1 }
+
+// States each rule afresh for every method's recipe, including those that lose.
+fn expect_rules_hold(request: Request) {
+  Request { exponent, costs, slot_limit } = request
+  plain = (exponent.bit_length() - 1) * costs.square + (exponent.count_ones() - 1) * costs.multiply
+  found = plan(request)
+  cost = costs.of_counts(found.recipe.chain.counts())
+  expect cost <= plain
+  for each in found.findings {
+    some(best) = each.best else continue
+    expect exponent_in_slots(best.recipe) == exponent
+    expect best.recipe.slots[1..].all(slot => 1 <= slot <= slot_limit)
+    expect uses_every_step(best.recipe.chain)
+    expect cost <= best.score.cost
+  }
+}
+
+type FewSlots = Size where 1 <= it <= 12
+
+test "the rules hold for any request" (shape: Shape, costs: Costs, slot_limit: FewSlots) {
+  expect_rules_hold(Request { exponent: exponent_with(shape), costs, slot_limit })
+}
+
+test "the rules hold for every short exponent" {
+  slot_limit = each(1, 2, 3, Size.max_items())
+  for n in 1..=130 {
+    expect_rules_hold(Request { exponent: nat(n), costs: unit_costs, slot_limit })
+  }
+}
+
+// Returns how many operations a method needs, or none if it has no recipe.
+fn length_by(method: Method, exponent: Str, slot_limit: Size) -> Int? {
+  request = Request { exponent: formula.parse(exponent), costs: unit_costs, slot_limit }
+  plan(request).findings[Int(method)].best?.score.cost
+}
+
+test "more slots allow wider windows" {
+  // These 253 bits have no pattern.
+  exponent = "3^159"
+  expect length_by(:windows, exponent, 1) == length_by(:plain, exponent, 1)
+  lengths = [1, 2, 4, 8].map(slots => length_by(:windows, exponent, slots) else panic("none fits"))
+  for at in 1..lengths.size { expect lengths[at] < lengths[at - 1] }
+}
