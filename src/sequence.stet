@@ -47,7 +47,7 @@ pub fn Sequence.complete(edit self) {
   }
 }
 
-fn Sequence.position_of(self, value: Int) -> Size { @find(value) else panic("it's a member") }
+pub fn Sequence.position_of(self, value: Int) -> Size { @find(value) else panic("it's a member") }
 
 // Adds smaller helpers that make this member a sum. They may need helpers of their own.
 fn Sequence.bridge_to(edit self, value: Int) {

@@ -3,10 +3,11 @@
 import ./chain { Chain, Entry, input }
 import ./costs { Costs }
 import ./sequence { Sequence }
-import ./terms { Bits, cut }
+import ./terms { Bits, Digit, Digits, cut }
 
-// `windows` holds small exponents.
-pub data Table { windows: Sequence = Sequence() }
+// `windows` holds small exponents. `runs` holds lengths, where n stands for the exponent 2^n - 1.
+// Lengths add as exponents do, since a run that's squared n times has room for n more ones.
+pub data Table { windows: Sequence = Sequence(), runs: Sequence = Sequence() }
 
 // Returns the table 1, 3, 5 and so on, with this many digits apart from 1.
 pub fn odd_windows(count: Size) -> Table {
@@ -17,12 +18,36 @@ pub fn odd_windows(count: Size) -> Table {
 }
 
 // A chain that's being built, and where the table's members are in it.
-type Builder { table: read Table, chain: Chain, windows: List<Entry?> }
+type Builder {
+  table: read Table,
+  chain: Chain,
+  windows: List<Entry?>,
+  runs: List<Entry?>,
+  squared_into: List<Entry?>,  // for an entry, a later one that's made by squaring it
+}
 
 fn Builder.new(table: Table) -> Builder {
   var windows = List<Entry?>.filled(table.windows.members.size, none)
+  var runs = List<Entry?>.filled(table.runs.members.size, none)
   windows[0] = input
-  Builder { table, chain: Chain {}, windows }
+  runs[0] = input
+  Builder { table, chain: Chain {}, windows, runs, squared_into: [] }
+}
+
+// Squares an entry this many times, and carries on from any of those squarings that are done.
+fn Builder.square(edit self, entry: Entry, times: Size) -> Entry {
+  if times == 0 { return entry }
+
+  @squared_into.grow_to(@chain.steps.size + 1, none)
+  if @squared_into[entry] is some(further)
+      and @chain.steps[further - 1] is :square(_, done)
+      and done <= times {
+    return @square(further, times - done)
+  }
+
+  squared = @chain.square(entry, times)
+  @squared_into[entry] = squared
+  squared
 }
 
 // Returns the entry for a member of `windows`, and computes it if that's still to do.
@@ -31,7 +56,7 @@ fn Builder.window(edit self, index: Size) -> Entry {
 
   value = @table.windows.members[index].value
   entry = if value % 2 == 0 and @table.windows.find(value / 2) is some(half) {
-    @chain.square(@window(half), 1)
+    @square(@window(half), 1)
   } else {
     (large, small) = @table.windows.addends(value) else panic("the table is complete")
     @chain.multiply(@window(large), @window(small))
@@ -41,23 +66,57 @@ fn Builder.window(edit self, index: Size) -> Entry {
   entry
 }
 
+// The same, for a member of `runs`. A short run may be a window too.
+fn Builder.run(edit self, index: Size) -> Entry {
+  if @runs[index] is some(entry) { return entry }
+
+  length = @table.runs.members[index].value
+  entry = if length < 63 and @table.windows.find((1 << length) - 1) is some(window) {
+    @window(window)
+  } else {
+    (long, short) = @table.runs.addends(length) else panic("the table is complete")
+    low = @run(short)
+    high = @square(@run(long), @table.runs.members[short].value)
+    @chain.multiply(high, low)
+  }
+
+  @runs[index] = entry
+  entry
+}
+
+fn Builder.digit(edit self, digits: Digits, digit: Digit) -> Entry {
+  match digit {
+    :window(index) => @window(@table.windows.position_of(Int(digits.windows[index])))
+    :run(index) => @run(@table.runs.position_of(digits.run_lengths[index]))
+  }
+}
+
+fn Table.digits(self) -> Digits {
+  var digits = Digits { windows: [] }
+  for member in @windows.members {
+    if member.is_digit and member.value % 2 == 1 { digits.windows.push(u64(member.value)) }
+  }
+
+  for member in @runs.members[1..] {
+    if member.is_digit { digits.run_lengths.push(member.value) }
+  }
+
+  digits
+}
+
 pub fn Table.chain_for(self, bits: Bits, costs: Costs) -> Chain {
-  var builder = Builder(self), digits = List<u64>(), members = List<Size>()
-  for index, member in @windows.members {
-    _ = builder.window(index)
-    if member.is_digit and member.value % 2 == 1 {
-      digits.push(u64(member.value))
-      members.push(index)
-    }
-  }
+  var builder = Builder(self)
+  for index in 0..@windows.members.size { _ = builder.window(index) }
+  for index in 0..@runs.members.size { _ = builder.run(index) }
 
+  digits = @digits()
   terms = cut(bits, digits, costs)
-  var total = builder.window(members[terms[0].digit])
+  var total = builder.digit(digits, terms[0].digit)
   for at in 1..terms.size {
-    shifted = builder.chain.square(total, terms[at - 1].shift - terms[at].shift)
-    total = builder.chain.multiply(shifted, builder.window(members[terms[at].digit]))
+    shifted = builder.square(total, terms[at - 1].shift - terms[at].shift)
+    total = builder.chain.multiply(shifted, builder.digit(digits, terms[at].digit))
   }
 
-  total = builder.chain.square(total, terms[terms.size - 1].shift)
+  total = builder.square(total, terms[terms.size - 1].shift)
   builder.chain.pruned(total)
 }

@@ -46,12 +46,36 @@ fn Bits.next_one(self, at: Size) -> Size {
   if at >= @size { @size } else if @word(at) & 1 == 1 { at } else { @run_ends[at] }
 }
 
-// The digit with this index in the caller's list, times 2^shift.
-pub data Term { digit: Size, shift: Size }
+// Returns how many ones come in a row, from this position up.
+fn Bits.ones_from(self, at: Size) -> Size {
+  if @word(at) & 1 == 1 { @run_ends[at] - at } else { 0 }
+}
+
+// Returns the length of each run of ones, from the top down.
+pub fn Bits.run_lengths(self) -> List<Size> {
+  var lengths = List<Size>(), at = @next_one(0)
+  while at < @size {
+    lengths.push(@ones_from(at))
+    at = @next_one(@run_ends[at])
+  }
+
+  lengths.reverse()
+  lengths
+}
+
+// The digits to choose from, each list in ascending order. The windows are odd, and start with 1. A
+// run of length n stands for 2^n - 1, which may be far too long for a word.
+pub data Digits { windows: List<u64>, run_lengths: List<Size> = [] }
+
+// An index into one of those lists.
+pub type Digit = window(Size) | run(Size)
+
+// A digit times 2^shift.
+pub data Term { digit: Digit, shift: Size }
 
 // A sum of terms from the low end. What it leaves to be covered is the odd number
 // `(exponent >> position) - borrow`, times 2^position.
-data Partial { position: Size, borrow: u64, parent: Size, digit: Size }
+data Partial { position: Size, borrow: u64, parent: Size, digit: Digit }
 
 // A partial sum is better if it has come further, or has come as far and owes less.
 fn Partial.beats(self, other: Partial) -> Bool {
@@ -59,7 +83,7 @@ fn Partial.beats(self, other: Partial) -> Bool {
 }
 
 // Any real step leaves position 0 behind, and so beats this.
-const vacant = Partial { position: 0, borrow: 0, parent: 0, digit: 0 }
+const vacant = Partial { position: 0, borrow: 0, parent: 0, digit: :window(0) }
 
 // The best few partial sums with one number of terms, best first. The best one that owes nothing is
 // always kept too, so that the search never needs more terms than plain windows do.
@@ -84,10 +108,9 @@ fn Beam.add_to(self, edit partials: List<Partial>) {
   if @clear.position > 0 and @leaders[beam_width - 1].beats(@clear) { partials.push(@clear) }
 }
 
-// Returns terms that add up to the exponent, with the highest shift first. The digits are odd and
-// ascending, and the first is 1.
-pub fn cut(bits: Bits, digits: [u64], costs: Costs) -> List<Term> {
-  require digits.first() == 1
+// Returns terms that add up to the exponent, with the highest shift first.
+pub fn cut(bits: Bits, digits: Digits, costs: Costs) -> List<Term> {
+  require digits.windows.first() == 1
 
   var partials: List<Partial> = [Partial { ..vacant, position: bits.next_one(0) }]
   var top: Partial? = none, top_cost = Int.max_value()
@@ -119,19 +142,27 @@ pub fn cut(bits: Bits, digits: [u64], costs: Costs) -> List<Term> {
 
 // Calls `visit` with each digit that can come next, and the position and borrow that it leads to.
 // The position is the exponent's size if nothing is left.
-inline fn each_successor(bits: Bits, from: Partial, digits: [u64], visit: fn(Size, Size, u64)) {
+inline fn each_successor(bits: Bits, from: Partial, digits: Digits, visit: fn(Digit, Size, u64)) {
   word = bits.word(from.position)
   available = if from.position + 64 >= bits.size { word } else { u64.max_value() }
-  for index, digit in digits {
-    owed = from.borrow + digit
+  for index, window in digits.windows {
+    owed = from.borrow + window
     if owed > available { break }
     if owed == word {
-      visit(index, bits.next_one(from.position + 64), 0)
+      visit(:window(index), bits.next_one(from.position + 64), 0)
     } else {
       // The low bits of the difference are right even if it borrows from the next word.
       zeros = (word -% owed).trailing_zeros()
-      visit(index, from.position + zeros, owed >> zeros)
+      visit(:window(index), from.position + zeros, owed >> zeros)
     }
+  }
+
+  // A borrow would break up the run that's ahead.
+  if from.borrow > 0 { return }
+  ones = bits.ones_from(from.position)
+  for index, length in digits.run_lengths {
+    if length > ones { break }
+    visit(:run(index), bits.next_one(from.position + length), 0)
   }
 }
 
