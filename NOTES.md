@@ -24,3 +24,5 @@
 - A formula's division has to be exact. Its parts may be negative, but its value may not.
 - Of two recipes with the same cost, the one with fewer slots wins, and then the one with fewer
   multiplications.
+- A request gives the same recipe on every run and every machine, since effort is counted in work
+  and not in time. More effort usually gives a cheaper recipe, but not always.

@@ -15,12 +15,13 @@ type CostOption = Cost where 0 <= it <= 1_000_000, "must be from 0 to 1000000"
 
 // Finds a short sequence of squarings and multiplications that raises x to a fixed power.
 data Options {
-  exponent: Text?,              // as in 65537, 0xffed or "2^255 - 21"; standard input if left out
-  slots: SlotsOption = 8,       // how many values may be stored at once, apart from x
-  square: CostOption = 1,       // the cost of one squaring
-  multiply: CostOption = 1,     // the cost of one multiplication
-  base: Text = "3",             // the x to demonstrate the recipe on
-  modulus: Text = "2^521 - 1",  // the demonstration's modulus
+  exponent: Text?,               // as in 65537, 0xffed or "2^255 - 21"; standard input if left out
+  slots: SlotsOption = 8,        // how many values may be stored at once, apart from x
+  square: CostOption = 1,        // the cost of one squaring
+  multiply: CostOption = 1,      // the cost of one multiplication
+  effort: planner.Effort = 100,  // how long to search; 100 takes about a second
+  base: Text = "3",              // the x to demonstrate the recipe on
+  modulus: Text = "2^521 - 1",   // the demonstration's modulus
 }
 
 Options is cli.Cli {
@@ -57,7 +58,7 @@ fn run(options: Options) -> Text fails BadInput {
     slot_limit: options.slots,
   }
 
-  plan = planner.plan(request)
+  plan = planner.plan(request, options.effort)
   power = demonstration.follow(plan.recipe, base, modulus)
   if big.pow_mod(base, request.exponent, modulus) != power {
     panic("the recipe disagrees with a direct modular power")

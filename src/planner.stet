@@ -10,6 +10,7 @@ import ./terms { Bits }
 pub table Method | title: Str {
   plain          | "square-and-multiply"
   windows        | "sliding windows"
+  runs           | "runs of ones"
 }
 
 // A method's best recipe within the slot limit, if it has one.
@@ -17,7 +18,14 @@ pub data Finding { method: Method, best: Candidate? }
 
 pub data Plan { findings: List<Finding>, method: Method, recipe: Recipe }
 
-pub fn plan(request: Request) -> Plan {
+// How hard to search. The time grows in proportion, and effort 100 takes about a second.
+pub type Effort = Int where 0 <= it <= 1_000_000
+
+// Returns how many trials the effort pays for, if each is this much work. Work is counted and never
+// timed, so that a request gives the same recipe on every machine.
+fn trials(effort: Effort, work_each: Int) -> Size { 4 + effort * 200_000 / work_each }
+
+pub fn plan(request: Request, effort: Effort) -> Plan {
   require not request.exponent.is_zero()
 
   claim reached(result.recipe) == request.exponent.value()
@@ -26,18 +34,22 @@ pub fn plan(request: Request) -> Plan {
   claim cost_of(result.recipe.chain.steps, request.costs)
     <= plain_cost_of(request.exponent.value(), request.costs)
 
-  findings = search(request)
+  findings = search(request, effort)
   (method, recipe) = cheapest(findings)
   if not request.accepts(recipe) { panic("a search made a recipe that breaks the rules") }
   Plan { findings, method, recipe }
 }
 
-fn search(request: Request) -> List<Finding> {
+fn search(request: Request, effort: Effort) -> List<Finding> {
   bits = Bits(request.exponent)
-  windows = seeds.ranked(seeds.window_tables(bits, request.slot_limit), bits, request)
+  window_tables = seeds.window_tables(bits, request.slot_limit)
+  run_tables = seeds.run_tables(bits, window_tables, trials(effort, bits.size * 20))
+  windows = seeds.ranked(window_tables, bits, request)
+  runs = seeds.ranked(run_tables, bits, request)
   [
     finding(:plain, square_and_multiply(request.exponent), request),
     finding(:windows, first_chain(windows, bits, request), request),
+    finding(:runs, first_chain(runs, bits, request), request),
   ]
 }
 

@@ -8,7 +8,7 @@ const unit_costs = Costs { square: 1, multiply: 1 }
 fn expect_rules_hold(request: Request) {
   Request { exponent, costs, slot_limit } = request
   plain = (exponent.bit_length() - 1) * costs.square + (exponent.count_ones() - 1) * costs.multiply
-  found = plan(request)
+  found = plan(request, 0)
   cost = costs.of_counts(found.recipe.chain.counts())
   expect cost <= plain
   for each in found.findings {
@@ -34,9 +34,9 @@ test "the rules hold for every short exponent" {
 }
 
 // Returns how many operations a method needs, or none if it has no recipe.
-fn length_by(method: Method, exponent: Str, slot_limit: Size) -> Int? {
+fn length_by(method: Method, exponent: Str, slot_limit: Size, effort: Effort = 0) -> Int? {
   request = Request { exponent: formula.parse(exponent), costs: unit_costs, slot_limit }
-  plan(request).findings[Int(method)].best?.score.cost
+  plan(request, effort).findings[Int(method)].best?.score.cost
 }
 
 test "more slots allow wider windows" {
@@ -45,4 +45,10 @@ test "more slots allow wider windows" {
   expect length_by(:windows, exponent, 1) == length_by(:plain, exponent, 1)
   lengths = [1, 2, 4, 8].map(slots => length_by(:windows, exponent, slots) else panic("none fits"))
   for at in 1..lengths.size { expect lengths[at] < lengths[at - 1] }
+}
+
+test "runs of ones beat windows on an exponent that's mostly ones" {
+  expect length_by(:windows, "2^255 - 21", 8) == 322
+  expect length_by(:runs, "2^255 - 21", 8, effort: 10) == 266
+  expect length_by(:runs, "0x5555_5555", 8) is none
 }

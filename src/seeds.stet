@@ -1,9 +1,16 @@
 // The tables that are worth trying first for an exponent.
 import parallel
+import random
 import ./candidate { Candidate }
 import ./rules { Request }
+import ./sequence { Sequence }
 import ./tables { Table, odd_windows }
 import ./terms { Bits }
+
+// Windows deal with shorter runs just as well.
+const min_run_length = 4
+const max_notable_runs = 4
+const max_helper_length = 40
 
 // Returns tables of odd windows, in sizes up to what the slots or the exponent could repay. The
 // first is empty, and so fits any limit.
@@ -18,6 +25,50 @@ pub fn window_tables(bits: Bits, slot_limit: Size) -> List<Table> {
   }
 
   found
+}
+
+// Returns tables that pair some of the exponent's runs of ones with some windows. If there are more
+// pairs than `most`, it returns a sample.
+pub fn run_tables(bits: Bits, windows: [Table], most: Size) -> List<Table> {
+  sequences = run_sequences(bits)
+  pairs = List.filled_by(sequences.size * windows.size, pair => pair)
+  var rng = random.new(0)
+  rng.sample(pairs, min(most, pairs.size)).map(pair => {
+    Table { ..windows[pair % windows.size], runs: sequences[pair / windows.size] }
+  })
+}
+
+// Returns ways to build each choice of the notable runs. A length that's added as a helper sends
+// the continued fractions in `complete` down another path, so many of those are tried.
+fn run_sequences(bits: Bits) -> List<Sequence> {
+  lengths = notable_lengths(bits)
+  var found = List<Sequence>()
+  for choice in 1..1 << lengths.size {
+    var wanted = Sequence()
+    for index, length in lengths {
+      if (choice >> index) & 1 == 1 { wanted.add(length, true) }
+    }
+
+    for helper in 1..=min(wanted.largest() / 2, max_helper_length) {
+      var sequence = wanted
+      sequence.add(helper, false)
+      sequence.complete()
+      found.push(sequence)
+    }
+  }
+
+  found
+}
+
+// The top run is notable because the squarings that build it have to be done anyway.
+fn notable_lengths(bits: Bits) -> List<Size> {
+  all = bits.run_lengths()
+  var notable = List<Size>()
+  for length in all[..1] + all.sorted().reversed() {
+    if length >= min_run_length and notable.size < max_notable_runs { notable.push_unique(length) }
+  }
+
+  notable
 }
 
 // Returns the tables whose recipes keep to the slot limit, best first.

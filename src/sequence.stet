@@ -8,6 +8,8 @@ pub type Sequence { pub readonly members: List<Member> } where members.size > 0
 
 pub fn Sequence.new() -> Sequence { Sequence { members: [Member { value: 1, is_digit: true }] } }
 
+pub fn Sequence.largest(self) -> Int { @members[@members.size - 1].value }
+
 pub fn Sequence.find(self, value: Int) -> Size? {
   at = @members.partition_point(member => member.value < value)
   if at < @members.size and @members[at].value == value { at } else { none }
@@ -40,7 +42,7 @@ pub fn Sequence.addends(self, value: Int) -> (Size, Size)? {
 
 // Adds helpers until every member is the sum of two others.
 pub fn Sequence.complete(edit self) {
-  var value = @members[@members.size - 1].value
+  var value = @largest()
   while value > 1 {
     if @addends(value) is none { @bridge_to(value) }
     value = @members[@position_of(value) - 1].value
