@@ -1,6 +1,7 @@
 // Tries each method on a request, and picks the cheapest recipe.
 import ./candidate { Candidate }
 import ./chain { Chain, square_and_multiply }
+import ./fractions
 import ./recipe { Recipe }
 import ./rules { Request, cost_of, keeps_to_slots, never_reads_overwritten, plain_cost_of, reached }
 import ./seeds
@@ -11,6 +12,7 @@ pub table Method | title: Str {
   plain          | "square-and-multiply"
   windows        | "sliding windows"
   runs           | "runs of ones"
+  fractions      | "continued fractions"
 }
 
 // A method's best recipe within the slot limit, if it has one.
@@ -46,10 +48,14 @@ fn search(request: Request, effort: Effort) -> List<Finding> {
   run_tables = seeds.run_tables(bits, window_tables, trials(effort, bits.size * 20))
   windows = seeds.ranked(window_tables, bits, request)
   runs = seeds.ranked(run_tables, bits, request)
+
+  // Euclid's algorithm takes time in proportion to the square of the length.
+  divisors = trials(effort, bits.size * (20 + bits.size / 200))
   [
     finding(:plain, square_and_multiply(request.exponent), request),
     finding(:windows, first_chain(windows, bits, request), request),
     finding(:runs, first_chain(runs, bits, request), request),
+    finding(:fractions, fractions.best_chain(request, divisors), request),
   ]
 }
 
