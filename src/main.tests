@@ -3,10 +3,15 @@ import server/scenarios { CommandResult, run_command }
 
 fn with_tool(scene: fn()) { scenarios.run(main, autostart: false, scene) }
 
+// Tests aren't optimized, so the default effort is left to the scripts in test/.
+fn run_quickly(arguments: Str, input: Str = "") -> CommandResult {
+  run_command("--effort 0 {arguments}", input: input)
+}
+
 test "a chain is priced at the user's costs" with scenarios {
   with_tool(() => {
-    expect run_command("11").stdout.contains("cost 5\n")
-    expect run_command("11 --square 0.8 --multiply 2").stdout.contains("cost 6.4\n")
+    expect run_quickly("11").stdout.contains("cost 5\n")
+    expect run_quickly("11 --square 0.8 --multiply 2").stdout.contains("cost 6.4\n")
   })
 }
 
@@ -19,7 +24,7 @@ test "a number that's out of range is refused" with scenarios {
       "5 --multiply 1000000.001",
       "5 --square 0.0001",
     ] {
-      refusal = run_command(arguments)
+      refusal = run_quickly(arguments)
       expect refusal.exit_code == 2 and refusal.stdout == ""
     }
   })
@@ -27,11 +32,11 @@ test "a number that's out of range is refused" with scenarios {
 
 test "the exponent may be a formula, and may come from standard input" with scenarios {
   with_tool(() => {
-    expected = run_command("29")
+    expected = run_quickly("29")
     expect expected.exit_code == 0
-    expect run_command("2^5-3") == expected
-    expect run_command("", input: "0x1d\n") == expected
-    expect run_command("7/2") == CommandResult {
+    expect run_quickly("2^5-3") == expected
+    expect run_quickly("", input: "0x1d\n") == expected
+    expect run_quickly("7/2") == CommandResult {
       exit_code: 2,
       stderr: "powchain: can't read the exponent: the division leaves a remainder, on line 1, column 2\n",
     }
@@ -40,10 +45,10 @@ test "the exponent may be a formula, and may come from standard input" with scen
 
 test "the recipe is demonstrated on the user's numbers" with scenarios {
   with_tool(() => {
-    expect run_command("10 --base 2 --modulus 10^3").stdout
+    expect run_quickly("10 --base 2 --modulus 10^3").stdout
       .ends_with("  x       = 2\n  modulus = 1000\n  result  = 24\n")
-    expect run_command("4").stdout.ends_with("  result  = 81\n")
-    expect run_command("4 --modulus 0")
+    expect run_quickly("4").stdout.ends_with("  result  = 81\n")
+    expect run_quickly("4 --modulus 0")
       == CommandResult { exit_code: 2, stderr: "powchain: the modulus must be at least 1\n" }
   })
 }

@@ -7,12 +7,14 @@ import ./rules { Request, cost_of, keeps_to_slots, never_reads_overwritten, plai
 import ./seeds
 import ./tables { Table }
 import ./terms { Bits }
+import ./tuning
 
 pub table Method | title: Str {
   plain          | "square-and-multiply"
   windows        | "sliding windows"
   runs           | "runs of ones"
   fractions      | "continued fractions"
+  tuned          | "tuned windows and runs"
 }
 
 // A method's best recipe within the slot limit, if it has one.
@@ -25,7 +27,7 @@ pub type Effort = Int where 0 <= it <= 1_000_000
 
 // Returns how many trials the effort pays for, if each is this much work. Work is counted and never
 // timed, so that a request gives the same recipe on every machine.
-fn trials(effort: Effort, work_each: Int) -> Size { 4 + effort * 200_000 / work_each }
+fn trials(effort: Effort, work_each: Int) -> Size { 4 + effort * 5_000_000 / work_each }
 
 pub fn plan(request: Request, effort: Effort) -> Plan {
   require not request.exponent.is_zero()
@@ -45,17 +47,23 @@ pub fn plan(request: Request, effort: Effort) -> Plan {
 fn search(request: Request, effort: Effort) -> List<Finding> {
   bits = Bits(request.exponent)
   window_tables = seeds.window_tables(bits, request.slot_limit)
-  run_tables = seeds.run_tables(bits, window_tables, trials(effort, bits.size * 20))
   windows = seeds.ranked(window_tables, bits, request)
-  runs = seeds.ranked(run_tables, bits, request)
 
-  // Euclid's algorithm takes time in proportion to the square of the length.
-  divisors = trials(effort, bits.size * (20 + bits.size / 200))
+  // Each position in the exponent is tried with each digit. Euclid's algorithm is quadratic.
+  table_work = (bits.size + 64) * (windows[0].windows.members.size + 8)
+  fraction_work = (bits.size + 64) * (bits.size / 256 + 16)
+
+  // Tuning gains the most from more trials, so it gets most of the effort.
+  run_tables = seeds.run_tables(bits, window_tables, trials(effort, 20 * table_work))
+  runs = seeds.ranked(run_tables, bits, request)
+  split = fractions.best_chain(request, trials(effort, 10 * fraction_work))
+  tuned = tuning.tune(windows, runs, bits, request, trials(effort, table_work))
   [
     finding(:plain, square_and_multiply(request.exponent), request),
     finding(:windows, first_chain(windows, bits, request), request),
     finding(:runs, first_chain(runs, bits, request), request),
-    finding(:fractions, fractions.best_chain(request, divisors), request),
+    finding(:fractions, split, request),
+    Finding { method: :tuned, best: tuned },
   ]
 }
 

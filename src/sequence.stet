@@ -27,6 +27,24 @@ pub fn Sequence.add(edit self, value: Int, is_digit: Bool) {
   }
 }
 
+// Drops the members, apart from 1, whose positions aren't wanted. This too may need a `complete`.
+pub fn Sequence.retain(edit self, is_wanted: fn(Size) -> Bool) {
+  var kept = 1
+  for at in 1..@members.size {
+    if is_wanted(at) {
+      @members[kept] = @members[at]
+      kept += 1
+    }
+  }
+
+  @members.truncate(kept)
+}
+
+// Makes a digit a helper, or a helper a digit.
+pub fn Sequence.switch_role(edit self, at: Size) {
+  if at > 0 { @members[at].is_digit = not @members[at].is_digit }
+}
+
 // Returns the positions of two members that add up to the value, with the first as large as it can
 // be.
 pub fn Sequence.addends(self, value: Int) -> (Size, Size)? {

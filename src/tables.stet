@@ -7,7 +7,11 @@ import ./terms { Bits, Digit, Digits, cut }
 
 // `windows` holds small exponents. `runs` holds lengths, where n stands for the exponent 2^n - 1.
 // Lengths add as exponents do, since a run that's squared n times has room for n more ones.
-pub data Table { windows: Sequence = Sequence(), runs: Sequence = Sequence() }
+pub data Table {
+  windows: Sequence = Sequence(),
+  runs: Sequence = Sequence(),
+  is_lazy: Bool = false,  // compute each member when it's first needed, which may save slots
+}
 
 // Returns the table 1, 3, 5 and so on, with this many digits apart from 1.
 pub fn odd_windows(count: Size) -> Table {
@@ -104,19 +108,39 @@ fn Table.digits(self) -> Digits {
   digits
 }
 
-pub fn Table.chain_for(self, bits: Bits, costs: Costs) -> Chain {
-  var builder = Builder(self)
-  for index in 0..@windows.members.size { _ = builder.window(index) }
-  for index in 0..@runs.members.size { _ = builder.run(index) }
-
-  digits = @digits()
-  terms = cut(bits, digits, costs)
-  var total = builder.digit(digits, terms[0].digit)
-  for at in 1..terms.size {
-    shifted = builder.square(total, terms[at - 1].shift - terms[at].shift)
-    total = builder.chain.multiply(shifted, builder.digit(digits, terms[at].digit))
+// Computes the table and the exponent, and returns the exponent's entry.
+fn Builder.build(edit self, bits: Bits, costs: Costs) -> Entry {
+  if not @table.is_lazy {
+    for index in 0..@windows.size { _ = @window(index) }
+    for index in 0..@runs.size { _ = @run(index) }
   }
 
-  total = builder.square(total, terms[terms.size - 1].shift)
-  builder.chain.pruned(total)
+  digits = @table.digits()
+  terms = cut(bits, digits, costs)
+  var total = @digit(digits, terms[0].digit)
+  for at in 1..terms.size {
+    shifted = @square(total, terms[at - 1].shift - terms[at].shift)
+    factor = @digit(digits, terms[at].digit)
+    total = @chain.multiply(shifted, factor)
+  }
+
+  @square(total, terms[terms.size - 1].shift)
+}
+
+pub fn Table.chain_for(self, bits: Bits, costs: Costs) -> Chain {
+  var builder = Builder(self)
+  goal = builder.build(bits, costs)
+  builder.chain.pruned(goal)
+}
+
+// Returns the table's chain, and drops the members that the chain has no use for. A run that's also
+// a window may lose its addends, so the table has to be completed before it's used again.
+pub fn Table.trim_and_build(edit self, bits: Bits, costs: Costs) -> Chain {
+  var builder = Builder(self)
+  goal = builder.build(bits, costs)
+  Builder { chain, windows, runs, .. } = take builder
+  reads = chain.reads_toward(goal)
+  @windows.retain(at => windows[at] is some(entry) and reads[entry] > 0)
+  @runs.retain(at => runs[at] is some(entry) and reads[entry] > 0)
+  chain.pruned(goal)
 }

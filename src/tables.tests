@@ -46,3 +46,9 @@ test "squarings that the table has done aren't done again" {
   chain = table.chain_for(Bits(nat(0xff0_fff)), unit_costs)
   expect chain.counts() == Counts { squarings: 23, multiplications: 5 }
 }
+
+test "trimming drops the members that go unused" {
+  var table = odd_windows(7)
+  _ = table.trim_and_build(Bits(nat(0b11_0000_0011)), Costs { square: 0, multiply: 1 })
+  expect table == odd_windows(1)
+}
