@@ -2,7 +2,7 @@
 import random { Rng }
 import ./sequence { Sequence }
 import ./tables { Table }
-import ./terms { Bits, max_digit }
+import ./terms { Bits, max_window }
 
 table Move        | weight: F64 | is_for_runs: Bool {
   add_window_sum  | 8.0         | false
@@ -47,10 +47,10 @@ pub fn Mutator.changed(self, take table: Table, edit rng: Rng) -> Table {
 
 fn Mutator.apply(self, move: Move, edit table: Table, edit rng: Rng) {
   match move {
-    :add_window_sum => add_sum(edit table.windows, max_digit, edit rng)
+    :add_window_sum => add_sum(edit table.windows, max_window, edit rng)
     :add_seen_window => {
       width = 2 + rng.below(@bits.size.bit_width())
-      seen = @bits.word(rng.below(@bits.size)) % (u64(1) << min(width, 30))
+      seen = @bits.word(rng.below(@bits.size)) % (u64(1) << min(width, 16))
       table.windows.add(Int(seen) | 1, true)
     }
     :add_top_window => {

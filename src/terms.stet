@@ -7,10 +7,11 @@ import big { Nat }
 import ./costs { Costs }
 
 // How many partial sums are kept for each number of terms.
-const beam_width = 4
+const beam_width = 16
 
-// Small enough that a digit and a borrow together fit well inside a word.
-pub const max_digit = 1 << 30
+// Each term at least halves what's owed, so a borrow stays below the largest window.
+const borrow_bits = 24
+pub const max_window = 1 << borrow_bits
 
 // An exponent, arranged for quick questions about its bits.
 pub type Bits {
@@ -74,104 +75,120 @@ pub type Digit = window(Size) | run(Size)
 pub data Term { digit: Digit, shift: Size }
 
 // A sum of terms from the low end. What it leaves to be covered is the odd number
-// `(exponent >> position) - borrow`, times 2^position.
-data Partial { position: Size, borrow: u64, parent: Size, digit: Digit }
+// `(exponent >> position) - borrow`, times 2^position. The two are packed so that a larger number
+// is a better sum: one that has come further, or has come as far and owes less.
+type Partial = Int
 
-// A partial sum is better if it has come further, or has come as far and owes less.
-fn Partial.beats(self, other: Partial) -> Bool {
-  @position > other.position or (@position == other.position and @borrow < other.borrow)
-}
+fn partial(position: Size, borrow: u64) -> Partial { (position << borrow_bits) - Int(borrow) }
 
-// Any real step leaves position 0 behind, and so beats this.
-const vacant = Partial { position: 0, borrow: 0, parent: 0, digit: :window(0) }
+fn position_of(sum: Partial) -> Size { (sum + (1 << borrow_bits) - 1) >> borrow_bits }
+
+fn borrow_of(sum: Partial) -> u64 { u64(-sum & ((1 << borrow_bits) - 1)) }
+
+// Any term leaves position 0 behind, and so beats this.
+const vacant: Partial = 0
 
 // The best few partial sums with one number of terms, best first. The best one that owes nothing is
 // always kept too, so that the search never needs more terms than plain windows do.
 type Beam { leaders: [Partial; beam_width] = [vacant; beam_width], clear: Partial = vacant }
 
-inline fn Beam.offer(edit self, partial: Partial) {
-  if partial.borrow == 0 and partial.position > @clear.position { @clear = partial }
-  if not partial.beats(@leaders[beam_width - 1]) { return }
+// Most of the program's time is spent here. Where a sum belongs is unpredictable, so it's inserted
+// without branches.
+inline fn Beam.offer(edit self, sum: Partial) {
+  @clear = max(@clear, if borrow_of(sum) == 0 { sum } else { vacant })
+  if sum <= @leaders[beam_width - 1] { return }
 
-  var rank = beam_width - 1
-  while rank > 0 and not @leaders[rank - 1].beats(partial) { rank -= 1 }
-  if not partial.beats(@leaders[rank]) { return }  // It's there already, by another route.
-  for at in reverse rank + 1..beam_width { @leaders[at] = @leaders[at - 1] }
-  @leaders[rank] = partial
-}
+  var matches = 0
+  for rank in 0..beam_width { matches += Int(@leaders[rank] == sum) }
+  if matches > 0 { return }
 
-fn Beam.add_to(self, edit partials: List<Partial>) {
-  for leader in @leaders {
-    if leader.position > 0 { partials.push(leader) }
+  for rank in reverse 1..beam_width {
+    @leaders[rank] = max(@leaders[rank], min(@leaders[rank - 1], sum))
   }
 
-  if @clear.position > 0 and @leaders[beam_width - 1].beats(@clear) { partials.push(@clear) }
+  @leaders[0] = max(@leaders[0], sum)
+}
+
+inline fn Beam.each(self, visit: fn(Partial)) {
+  for leader in @leaders {
+    if leader != vacant { visit(leader) }
+  }
+
+  if vacant < @clear < @leaders[beam_width - 1] { visit(@clear) }
 }
 
 // Returns terms that add up to the exponent, with the highest shift first.
-pub fn cut(bits: Bits, digits: Digits, costs: Costs) -> List<Term> {
-  require digits.windows.first() == 1
+pub simd fn cut(bits: Bits, digits: Digits, costs: Costs) -> List<Term> {
+  require digits.windows.first() == 1, digits.windows.all(window => window <= max_window)
 
-  var partials: List<Partial> = [Partial { ..vacant, position: bits.next_one(0) }]
-  var top: Partial? = none, top_cost = Int.max_value()
-  var level_start = 0, count = 0, is_last_level = false
+  // Level n has the sums of n terms.
+  var sums: List<Partial> = [partial(bits.next_one(0), 0)], level_starts: List<Size> = [0]
+  whole = partial(bits.size, 0)
+  var top_level: Size? = none, top_cost = Int.max_value(), is_last_level = false
   while not is_last_level {
     // One more term can pay for itself, if it lets a longer digit on top save squarings.
-    is_last_level = top is not none
+    is_last_level = top_level is not none
+    level = level_starts.size - 1
     var beam = Beam {}
-    for parent in level_start..partials.size {
-      from = partials[parent]
-      each_successor(bits, from, digits, (digit, position, borrow) => {
-        next = Partial { position, borrow, parent, digit }
-        if position < bits.size {
-          beam.offer(next)
-        } else {
-          cost = costs.multiply * count + costs.square * from.position
-          if cost < top_cost { (top, top_cost) = (next, cost) }
-        }
+    for from in sums[level_starts[level]..] {
+      each_successor(bits, from, digits, (_, next) => {
+        if next != whole { return beam.offer(next) }
+        cost = costs.multiply * level + costs.square * position_of(from)
+        if cost < top_cost { (top_level, top_cost) = (level, cost) }
       })
     }
 
-    level_start = partials.size
-    beam.add_to(edit partials)
-    count += 1
+    level_starts.push(sums.size)
+    beam.each(sum => sums.push(sum))
   }
 
-  trace_back(partials, top else panic("the digit 1 always gets there"))
+  last = top_level else panic("the digit 1 always gets there")
+  var terms = List<Term>(), reached = whole
+  for level in reverse 0..=last {
+    (from, digit) =
+      step_to(reached, sums[level_starts[level]..level_starts[level + 1]], bits, digits)
+    terms.push(Term { digit, shift: position_of(from) })
+    reached = from
+  }
+
+  terms
 }
 
-// Calls `visit` with each digit that can come next, and the position and borrow that it leads to.
-// The position is the exponent's size if nothing is left.
-inline fn each_successor(bits: Bits, from: Partial, digits: Digits, visit: fn(Digit, Size, u64)) {
-  word = bits.word(from.position)
-  available = if from.position + 64 >= bits.size { word } else { u64.max_value() }
+// Finds the sum and the digit that led to `goal`. That's quicker than recording them for every sum.
+// It prefers the lowest position, which for the top term means the fewest squarings.
+fn step_to(goal: Partial, level: [Partial], bits: Bits, digits: Digits) -> (Partial, Digit) {
+  for from in reverse level {
+    var found: Digit? = none
+    each_successor(bits, from, digits, (digit, next) => if next == goal { found = digit })
+    if found is some(digit) { return (from, digit) }
+  }
+
+  panic("every sum came from the level before")
+}
+
+// Calls `visit` with each digit that can come next, and the sum that it leads to. If nothing is
+// left to cover, that sum's position is the exponent's size.
+inline fn each_successor(bits: Bits, from: Partial, digits: Digits, visit: fn(Digit, Partial)) {
+  (position, borrow) = (position_of(from), borrow_of(from))
+  word = bits.word(position)
+  available = if position + 64 >= bits.size { word } else { u64.max_value() }
   for index, window in digits.windows {
-    owed = from.borrow + window
+    owed = borrow + window
     if owed > available { break }
     if owed == word {
-      visit(:window(index), bits.next_one(from.position + 64), 0)
+      visit(:window(index), partial(bits.next_one(position + 64), 0))
     } else {
       // The low bits of the difference are right even if it borrows from the next word.
       zeros = (word -% owed).trailing_zeros()
-      visit(:window(index), from.position + zeros, owed >> zeros)
+      visit(:window(index), partial(position + zeros, owed >> zeros))
     }
   }
 
   // A borrow would break up the run that's ahead.
-  if from.borrow > 0 { return }
-  ones = bits.ones_from(from.position)
+  if borrow > 0 { return }
+  ones = bits.ones_from(position)
   for index, length in digits.run_lengths {
     if length > ones { break }
-    visit(:run(index), bits.next_one(from.position + length), 0)
-  }
-}
-
-fn trace_back(partials: [Partial], top: Partial) -> List<Term> {
-  var terms = List<Term>(), last = top
-  loop {
-    parent = partials[last.parent]
-    terms.push(Term { digit: last.digit, shift: parent.position })
-    if last.parent == 0 { return terms }
-    last = parent
+    visit(:run(index), partial(bits.next_one(position + length), 0))
   }
 }

@@ -22,7 +22,7 @@ fn exponent_of_ones(length: Size) -> Nat {
 }
 
 fn digits_from(windows: [u32], lengths: [u8]) -> Digits {
-  var odd = windows.map(window => u64(window % max_digit) | 1)
+  var odd = windows.map(window => u64(window % max_window) | 1)
   odd.push(1)
   Digits {
     windows: Set.of(odd).keys().sorted(),
