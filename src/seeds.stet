@@ -15,13 +15,18 @@ const max_helper_length = 40
 // Returns tables of odd windows, in sizes up to what the slots or the exponent could repay. The
 // first is empty, and so fits any limit.
 pub fn window_tables(bits: Bits, slot_limit: Size) -> List<Table> {
-  // A table with n entries saves under bits / log2(n)^2 multiplications by doubling in size.
-  width = bits.size.bit_width()
-  most = min(slot_limit, 8 + 8 * bits.size / (width * width))
+  // Random bits have a run of ones in every four, and their best table has about 3 n / log2(n)^2
+  // windows. An exponent with fewer runs is better served by `run_tables`.
+  mixed_bits = min(bits.size, 4 * bits.run_lengths().size)
+  width = mixed_bits.bit_width()
+  most = min(slot_limit, 8 + 4 * mixed_bits / (width * width))
   var found = List<Table>(), count = 0
   while count <= most {
     found.push(odd_windows(count))
-    count += 1 + count / 8
+
+    // Don't step over the table that just fills the slots, with one left for the running total.
+    next = count + 1 + count / 6
+    count = if count < slot_limit - 1 { min(next, slot_limit - 1) } else { next }
   }
 
   found

@@ -119,7 +119,7 @@ inline fn Beam.each(self, visit: fn(Partial)) {
 
 // Returns terms that add up to the exponent, with the highest shift first.
 pub simd fn cut(bits: Bits, digits: Digits, costs: Costs) -> List<Term> {
-  require digits.windows.first() == 1, digits.windows.all(window => window <= max_window)
+  require digits.windows.first() == 1, digits.windows[digits.windows.size - 1] <= max_window
 
   // Level n has the sums of n terms.
   var sums: List<Partial> = [partial(bits.next_one(0), 0)], level_starts: List<Size> = [0]
