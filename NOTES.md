@@ -26,3 +26,5 @@
   multiplications.
 - A request gives the same recipe on every run and every machine, since effort is counted in work
   and not in time. More effort usually gives a cheaper recipe, but not always.
+- If a squaring costs more than a multiplication, the recipe multiplies a value by itself instead.
+  The row for square-and-multiply still pays for its squarings.

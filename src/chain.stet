@@ -105,3 +105,21 @@ pub fn Chain.pruned(self, goal: Entry) -> Chain {
 
   Chain { steps: kept }
 }
+
+// Returns the same chain with each squaring written as a value times itself.
+pub fn Chain.without_squarings(self) -> Chain {
+  var steps = List<Step>(), moved_to: List<Entry> = [input]
+  for step in @steps {
+    match step {
+      :multiply(left, right) => steps.push(:multiply(moved_to[left], moved_to[right]))
+      :square(entry, times) => for done in 0..times {
+        source = if done == 0 { moved_to[entry] } else { steps.size }
+        steps.push(:multiply(source, source))
+      }
+    }
+
+    moved_to.push(steps.size)
+  }
+
+  Chain { steps }
+}

@@ -30,3 +30,11 @@ test "squarings are joined only if the value between them isn't needed" {
   expect chain.pruned(4).steps == [:square(0, 3), :multiply(1, 0)]
   expect chain.pruned(5).steps == [:square(0, 1), :square(1, 2), :multiply(1, 0), :multiply(2, 3)]
 }
+
+test "squarings can be written as multiplications" (draws: List<Draw>) {
+  chain = chain_from(draws)
+  rewritten = chain.without_squarings()
+  expect exponent_reached(rewritten) == exponent_reached(chain)
+  expect rewritten.counts()
+    == Counts { multiplications: chain.counts().squarings + chain.counts().multiplications }
+}

@@ -1,6 +1,7 @@
 // Tries each method on a request, and picks the cheapest recipe.
 import ./candidate { Candidate }
 import ./chain { Chain, square_and_multiply }
+import ./costs { Costs }
 import ./fractions
 import ./recipe { Recipe }
 import ./rules { Request, cost_of, keeps_to_slots, never_reads_overwritten, plain_cost_of, reached }
@@ -38,13 +39,36 @@ pub fn plan(request: Request, effort: Effort) -> Plan {
   claim cost_of(result.recipe.chain.steps, request.costs)
     <= plain_cost_of(request.exponent.value(), request.costs)
 
-  findings = search(request, effort)
+  findings = find_each(request, effort)
   (method, recipe) = cheapest(findings)
   if not request.accepts(recipe) { panic("a search made a recipe that breaks the rules") }
   Plan { findings, method, recipe }
 }
 
-fn search(request: Request, effort: Effort) -> List<Finding> {
+fn find_each(request: Request, effort: Effort) -> List<Finding> {
+  costs = request.costs
+  var findings: List<Finding> = [
+    Finding { method: :plain, best: Candidate(square_and_multiply(request.exponent), costs) },
+  ]
+
+  // A value can be multiplied by itself, so a squaring never has to cost more than that.
+  avoids_squaring = costs.square > costs.multiply
+  capped = Request {
+    ..request,
+    costs: Costs { ..costs, square: min(costs.square, costs.multiply) },
+  }
+
+  for (method, found) in search(capped, effort) {
+    best = found.map(
+      chain => Candidate(if avoids_squaring { chain.without_squarings() } else { chain }, costs)
+    )
+    findings.push(Finding { method, best })
+  }
+
+  findings
+}
+
+fn search(request: Request, effort: Effort) -> List<(Method, Chain?)> {
   bits = Bits(request.exponent)
   window_tables = seeds.window_tables(bits, request.slot_limit)
   windows = seeds.ranked(window_tables, bits, request)
@@ -59,20 +83,15 @@ fn search(request: Request, effort: Effort) -> List<Finding> {
   split = fractions.best_chain(request, trials(effort, 10 * fraction_work))
   tuned = tuning.tune(windows, runs, bits, request, trials(effort, table_work))
   [
-    finding(:plain, square_and_multiply(request.exponent), request),
-    finding(:windows, first_chain(windows, bits, request), request),
-    finding(:runs, first_chain(runs, bits, request), request),
-    finding(:fractions, split, request),
-    Finding { method: :tuned, best: tuned },
+    (:windows, first_chain(windows, bits, request)),
+    (:runs, first_chain(runs, bits, request)),
+    (:fractions, split),
+    (:tuned, tuned.recipe.chain),
   ]
 }
 
 fn first_chain(ranked: [Table], bits: Bits, request: Request) -> Chain? {
   ranked.first().map(table => table.chain_for(bits, request.costs))
-}
-
-fn finding(method: Method, take chain: Chain?, request: Request) -> Finding {
-  Finding { method, best: chain.map(found => Candidate(found, request.costs)) }
 }
 
 // A tie goes to the earlier method, which is the simpler.

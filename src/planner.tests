@@ -1,4 +1,4 @@
-import ./costs { Costs }
+import ./costs { Counts }
 import ./formula
 import ./model { Shape, exponent_in_slots, exponent_with, nat, uses_every_step }
 
@@ -51,4 +51,15 @@ test "runs of ones beat windows on an exponent that's mostly ones" {
   expect length_by(:windows, "2^255 - 21", 8) == 322
   expect length_by(:runs, "2^255 - 21", 8, effort: 10) == 266
   expect length_by(:runs, "0x5555_5555", 8) is none
+}
+
+fn counts_at(exponent: Int, square: Int, multiply: Int) -> Counts {
+  request = Request { exponent: nat(exponent), costs: Costs { square, multiply }, slot_limit: 8 }
+  plan(request, 0).recipe.chain.counts()
+}
+
+test "a squaring that's dearer than a multiplication is done as one" {
+  expect counts_at(16, 2, 2) == Counts { squarings: 4 }
+  expect counts_at(16, 3, 2) == Counts { multiplications: 4 }
+  expect counts_at(15, 3, 2) == Counts { multiplications: 5 }
 }
