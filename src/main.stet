@@ -8,15 +8,14 @@ import ./demonstration
 import ./formula
 import ./planner
 import ./report
-import ./rules { Request }
+import ./rules { Request, SlotLimit }
 
-type SlotsOption = Size where it >= 1, "must be at least 1"
 type CostOption = Cost where 0 <= it <= 1_000_000, "must be from 0 to 1000000"
 
 // Finds a short sequence of squarings and multiplications that raises x to a fixed power.
 data Options {
   exponent: Text?,               // as in 65537, 0xffed or "2^255 - 21"; standard input if left out
-  slots: SlotsOption = 8,        // how many values may be stored at once, apart from x
+  slots: SlotLimit = 8,          // how many values may be stored at once, apart from x
   square: CostOption = 1,        // the cost of one squaring
   multiply: CostOption = 1,      // the cost of one multiplication
   effort: planner.Effort = 100,  // how long to search; 100 takes about a second
@@ -26,9 +25,10 @@ data Options {
 
 Options is cli.Cli {
   exponent as "EXPONENT",
-  slots as "--slots N",
   square as "--square COST",
-  multiply as "--multiply COST"
+  multiply as "--multiply COST",
+  base as "--base NUMBER",
+  modulus as "--modulus NUMBER"
 }
 
 type BadInput { message: Text }

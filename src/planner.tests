@@ -27,7 +27,7 @@ test "the rules hold for any request" (shape: Shape, costs: Costs, slot_limit: F
 }
 
 test "the rules hold for every short exponent" {
-  slot_limit = each(1, 2, 3, Size.max_items())
+  slot_limit = each(1, 2, 3, Int.max_value())
   for n in 1..=130 {
     expect_rules_hold(Request { exponent: nat(n), costs: unit_costs, slot_limit })
   }

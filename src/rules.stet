@@ -5,7 +5,7 @@ import ./chain { Entry, Step }
 import ./costs { Costs }
 import ./recipe { Recipe, Slot }
 
-pub type SlotLimit = Size where it >= 1
+pub type SlotLimit = Int where it >= 1
 
 // What the user asked for.
 pub data Request { exponent: Nat, costs: Costs, slot_limit: SlotLimit }

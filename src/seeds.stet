@@ -2,7 +2,7 @@
 import parallel
 import random
 import ./candidate { Candidate }
-import ./rules { Request }
+import ./rules { Request, SlotLimit }
 import ./sequence { Sequence }
 import ./tables { Table, odd_windows }
 import ./terms { Bits }
@@ -14,7 +14,7 @@ const max_helper_length = 40
 
 // Returns tables of odd windows, in sizes up to what the slots or the exponent could repay. The
 // first is empty, and so fits any limit.
-pub fn window_tables(bits: Bits, slot_limit: Size) -> List<Table> {
+pub fn window_tables(bits: Bits, slot_limit: SlotLimit) -> List<Table> {
   // Random bits have a run of ones in every four, and their best table has about 3 n / log2(n)^2
   // windows. An exponent with fewer runs is better served by `run_tables`.
   mixed_bits = min(bits.size, 4 * bits.run_lengths().size)
