@@ -24,7 +24,7 @@
 - A formula's division has to be exact. Its parts may be negative, but its value may not.
 - Of two recipes with the same cost, the one with fewer slots wins, and then the one with fewer
   multiplications.
-- A request gives the same recipe on every run and every machine, since effort is counted in work
+- A request gives the same recipe on every run, with any number of cores. Effort is counted in work
   and not in time. More effort usually gives a cheaper recipe, but not always.
 - If a squaring costs more than a multiplication, the recipe multiplies a value by itself instead.
   The row for square-and-multiply still pays for its squarings.

@@ -5,12 +5,15 @@
 // only three slots, and it finds any factor or repeating pattern that n shares with k.
 import big { Nat }
 import parallel
-import ./candidate { Candidate }
+import ./candidate { Candidate, Score }
 import ./chain { Chain, Entry, input }
 import ./rules { Request }
 
 // Square-and-multiply is optimal for any exponent with fewer ones than this.
 const min_ones_to_split = 4
+
+// The trials are shared among the cores in this many parts.
+const parts = 16
 
 // Returns the chain that reaches n by way of k. Quotients are split in turn, down to this depth,
 // and each level may take two more slots.
@@ -27,8 +30,9 @@ fn raise_by_split(edit chain: Chain, base: Entry, n: Nat, k: Nat, depth: Size) -
     larger = replace(edit smaller, division.remainder)
   }
 
-  // `larger` is now the greatest common divisor, and the remainder before it was 0.
-  var current = raise(edit chain, base, larger, depth), previous: Entry? = none
+  // `larger` is now the greatest common divisor, and the remainder before it was 0. This level
+  // holds nothing while that's computed, so splitting it doesn't count as going deeper.
+  var current = raise(edit chain, base, larger, depth + 1), previous: Entry? = none
   for quotient in reverse quotients {
     var next = raise(edit chain, current, quotient, depth)
     if previous is some(addend) { next = chain.multiply(next, addend) }
@@ -62,13 +66,31 @@ pub fn best_chain(request: Request, trials: Size) -> Chain? {
 
   // Each level halves the bits, so there's nothing to split below this depth.
   depth = min(max(request.slot_limit - 3, 0) / 2, n.bit_length().bit_width())
-  scores = parallel.filled_by(trials, trial => {
-    k = divisor_for(n, trial)
-    if k.compare(n) >= 0 { return none }
-    score = Candidate(split_chain(n, k, depth), request.costs).score
-    if score.slots <= request.slot_limit { some((score, trial)) } else { none }
-  })
+  nothing: Attempt? = none
+  best = try parallel.fold(
+    trials,
+    parts,
+    nothing,
+    (edit best, trial) => keep_better(edit best, attempt(request, trial, depth)),
+    (edit best, take other) => keep_better(edit best, other),
+  )
 
-  (_, best) = try scores.filter_map(scored => scored).min()
-  split_chain(n, divisor_for(n, best), depth)
+  split_chain(n, divisor_for(n, best.trial), depth)
+}
+
+data Attempt { score: Score, trial: Size }
+
+Attempt is Ordered
+
+fn attempt(request: Request, trial: Size, depth: Size) -> Attempt? {
+  k = divisor_for(request.exponent, trial)
+  if k.compare(request.exponent) >= 0 { return none }
+  score = Candidate(split_chain(request.exponent, k, depth), request.costs).score
+  if score.slots <= request.slot_limit { Attempt { score, trial } } else { none }
+}
+
+fn keep_better(edit best: Attempt?, other: Attempt?) {
+  some(challenger) = other else return
+  if best is some(holder) and holder < challenger { return }
+  best = challenger
 }

@@ -22,9 +22,9 @@ test "the textbook splits give the shortest chains" {
   expect length(split_chain(nat(23), nat(5), 0)) == 6
 }
 
-test "a repeating pattern is found" {
+test "a repeating pattern is found, even with few slots" {
   // 0xa7 takes 10 steps, and each doubling of the pattern takes its squarings and one more.
   exponent = Nat.parse_radix("a7".repeat(32), 16, 64) else panic("these are hex digits")
-  request = Request { exponent, costs: Costs { square: 1, multiply: 1 }, slot_limit: 16 }
+  request = Request { exponent, costs: Costs { square: 1, multiply: 1 }, slot_limit: 3 }
   expect best_chain(request, 4).map(length) == 10 + 248 + 5
 }

@@ -27,7 +27,7 @@ pub data Plan { findings: List<Finding>, method: Method, recipe: Recipe }
 pub type Effort = Int where 0 <= it <= 1_000_000
 
 // Returns how many trials the effort pays for, if each is this much work. Work is counted and never
-// timed, so that a request gives the same recipe on every machine.
+// timed, so that a request always gives the same recipe.
 fn trials(effort: Effort, work_each: Int) -> Size { 4 + effort * 5_000_000 / work_each }
 
 pub fn plan(request: Request, effort: Effort) -> Plan {

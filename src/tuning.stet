@@ -8,7 +8,7 @@ import ./rules { Request }
 import ./tables { Table }
 import ./terms { Bits }
 
-// This is fixed, and not the number of cores, so that every machine finds the same recipe.
+// This is fixed, and not the number of cores, so that the recipe doesn't depend on that.
 const walks = 8
 
 // The temperatures are in multiplications.
