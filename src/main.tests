@@ -52,3 +52,34 @@ test "the recipe is demonstrated on the user's numbers" with scenarios {
       == CommandResult { exit_code: 2, stderr: "powchain: the modulus must be at least 1\n" }
   })
 }
+
+test "the whole report" with scenarios {
+  with_tool(() => {
+    expect run_quickly("23 --slots 2 --square 0.8 --base 2 --modulus 1000").stdout == """
+      Exponent: 23
+      Costs: 0.8 to square, 1 to multiply
+      Slot limit: 2
+
+      method                  squarings  multiplications  slots  cost
+      square-and-multiply             4                3      1   6.2
+      sliding windows                 3                3      2   5.4  <- chosen
+      runs of ones                    -                -      -     -
+      continued fractions             3                3      2   5.4
+      tuned windows and runs          3                3      2   5.4
+
+      Recipe: 3 squarings, 3 multiplications, 2 slots, cost 5.4
+        t1 = x^2                 # 2
+        t2 = t1 * x              # 3
+        t1 = t1 * t2             # 5
+        t1 = t1^(2^2)            # 20
+        t1 = t1 * t2             # 23
+        return t1
+
+      Demonstration, which agrees with a direct modular power:
+        x       = 2
+        modulus = 1000
+        result  = 608
+
+      """
+  })
+}

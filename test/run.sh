@@ -10,3 +10,8 @@ code=0
 test "$code" = 2
 test ! -s out
 grep -q 'at least 1' err
+
+# The search runs on all cores, but its answer doesn't vary.
+"$PROGRAM" 3^159 --effort 10 > first
+"$PROGRAM" 3^159 --effort 10 > second
+cmp first second

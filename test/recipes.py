@@ -1,0 +1,92 @@
+#!/usr/bin/env python3
+"""Follows the recipes that the built program, $PROGRAM, prints, with Python's own integers."""
+import os
+import random
+import re
+import subprocess
+from fractions import Fraction
+
+STEP = re.compile(r"  t(\d+) = (x|t\d+)(?:(\^2)|\^\(2\^(\d+)\)| \* (x|t\d+)) +# .*")
+BASE, MODULUS = 5, 2**127 - 1
+
+
+def checked_cost(exponent, slots=8, square="1", multiply="1", effort=100):
+    """Checks every rule against the printed text, and returns the recipe's cost."""
+    options = dict(slots=slots, square=square, multiply=multiply, effort=effort, base=BASE, modulus=MODULUS)
+    command = [os.environ["PROGRAM"]] + [f"--{name}={value}" for name, value in options.items()]
+    output = subprocess.run(command, input=hex(exponent), capture_output=True, text=True, check=True).stdout
+    _, _, recipe, demonstration = output.split("\n\n")
+    heading, *steps, ending = recipe.split("\n")
+
+    held, unread, squarings, multiplications = {"x": 1}, set(), 0, 0
+    for step in steps:
+        slot, left, once, times, right = STEP.fullmatch(step).groups()
+        if right:
+            value = held[left] + held[right]
+            multiplications += 1
+        else:
+            count = 1 if once else int(times)
+            value = held[left] << count
+            squarings += count
+        unread -= {left, right}
+        assert 1 <= int(slot) <= slots, step
+        assert f"t{slot}" not in unread, f"{step} overwrites a value that was never used"
+        held[f"t{slot}"] = value
+        unread.add(f"t{slot}")
+
+    result = ending.removeprefix("  return ")
+    assert held[result] == exponent, command
+    assert unread <= {result}, command
+
+    cost = squarings * Fraction(square) + multiplications * Fraction(multiply)
+    ones = bin(exponent).count("1")
+    assert cost <= (exponent.bit_length() - 1) * Fraction(square) + (ones - 1) * Fraction(multiply)
+    stated = [Fraction(number) for number in re.findall(r"\d[\d.]*", heading.replace(",", ""))]
+    assert stated == [squarings, multiplications, len(held) - 1, cost], heading
+    assert demonstration.endswith(f"result  = {pow(BASE, exponent, MODULUS)}\n"), command
+    return cost
+
+
+def shortest_lengths(most_steps):
+    """Finds the shortest chains by brute force. At this size, each step can use the one before."""
+    lengths, chains = {1: 0}, [(1,)]
+    for steps in range(1, most_steps + 1):
+        chains = [chain + (chain[-1] + entry,) for chain in chains for entry in chain]
+        for chain in chains:
+            lengths.setdefault(chain[-1], steps)
+    return lengths
+
+
+for exponent, length in shortest_lengths(8).items():
+    assert checked_cost(exponent, effort=3) == length, exponent
+
+# Exponents for inversion on well-known curves, and the lengths that the default search reaches.
+for exponent, length in [
+    (2**255 - 19 - 2, 265),
+    (2**256 - 2**224 + 2**192 + 2**96 - 1 - 3, 266),
+    (2**384 - 2**128 - 2**96 + 2**32 - 1 - 3, 396),
+    (2**256 - 2**32 - 977 - 3, 268),
+    (2**252 + 27742317777372353535851937790883648493 - 2, 279),
+    (0xFFFFFFFF00000000FFFFFFFFFFFFFFFFBCE6FAADA7179E84F3B9CAC2FC632551 - 2, 286),
+    (0xFFFFFFFFFFFFFFFFFFFFFFFFFFFFFFFEBAAEDCE6AF48A03BBFD25E8CD0364141 - 2, 287),
+]:
+    assert checked_cost(exponent) <= length, hex(exponent)
+
+# With free squarings, as in a binary field, this is the Itoh-Tsujii inversion.
+assert checked_cost(2**163 - 2, square="0") == 9
+
+rng = random.Random(1)
+for _ in range(150):
+    pieces = [rng.choice(["1", "0", "10", "110"]) * rng.choice([1, 1, 2, 5, 70]) for _ in range(rng.randrange(60))]
+    checked_cost(
+        int("1" + "".join(pieces), 2),
+        slots=rng.choice([1, 2, 3, 4, 6, 50]),
+        square=rng.choice(["0", "0.001", "0.8", "1", "3", "1000000"]),
+        multiply=rng.choice(["0", "1", "1", "2.5", "1000000"]),
+        effort=2,
+    )
+
+# These are far longer than any exponent in use.
+checked_cost(rng.getrandbits(65536), slots=1000)
+checked_cost(rng.getrandbits(262144))
+assert checked_cost(2**1048576 - 3, slots=100000) < 1048576 + 40
