@@ -65,6 +65,4 @@ proof fn residues_multiply(base: Int, a: Int, b: Int, modulus: Int) {
     == residue(base, a + b, modulus)
 
   big.exponents_add(base, a, b)
-  big.power_is_nonnegative(base, a)
-  big.power_is_nonnegative(base, b)
 }

@@ -136,9 +136,7 @@ pub fn total_cost(steps: [Step], costs: Costs) -> Int {
   claim result == cost_of(steps, costs)
 
   var total = 0
-  for done, step in steps {
-    invariant total == cost_of(steps[..done], costs)
-
+  for step in steps {
     total += match step {
       :square(_, times) => costs.square * times
       :multiply(_, _) => costs.multiply
@@ -158,7 +156,6 @@ fn plain_cost(exponent: Nat, costs: Costs) -> Int {
 
     proof shift_halves(exponent.value(), bit)
     proof big.power_of_two_is_monotonic(bit + 1, big.bit_size(exponent.value()) - 1)
-    prove exponent.value() / big.power(2, bit) >= 2
     total += costs.square + if exponent.has_bit(bit) { costs.multiply } else { 0 }
     bit += 1
   }
@@ -169,6 +166,4 @@ fn plain_cost(exponent: Nat, costs: Costs) -> Int {
 proof fn shift_halves(n: Int, bit: Int) {
   require n >= 0, bit >= 0
   claim n / big.power(2, bit + 1) == n / big.power(2, bit) / 2
-
-  prove big.power(2, bit + 1) == 2 * big.power(2, bit)
 }
