@@ -25,8 +25,11 @@ pub spec fn is_intact(slots: [Slot], entry: Int, done: Int) -> Bool {
 
 pub spec fn never_reads_overwritten(recipe: Recipe) -> Bool {
   every done, step in recipe.chain.steps {
-    is_intact(recipe.slots, step.operands().0, done)
-      and is_intact(recipe.slots, step.operands().1, done)
+    match step {
+      :square(entry, _) => is_intact(recipe.slots, entry, done)
+      :multiply(left, right) =>
+        is_intact(recipe.slots, left, done) and is_intact(recipe.slots, right, done)
+    }
   }
 }
 
@@ -132,7 +135,7 @@ fn final_exponent(recipe: Recipe) -> Nat {
   exponents[slots[recipe.chain.steps.size]]
 }
 
-pub fn total_cost(steps: [Step], costs: Costs) -> Int {
+fn total_cost(steps: [Step], costs: Costs) -> Int {
   claim result == cost_of(steps, costs)
 
   var total = 0
