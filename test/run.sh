@@ -11,7 +11,29 @@ test "$code" = 2
 test ! -s out
 grep -q 'at least 1' err
 
-# The search runs on all cores, but its answer doesn't vary.
-"$PROGRAM" 3^159 --effort 10 > first
-"$PROGRAM" 3^159 --effort 10 > second
-cmp first second
+# The answer doesn't depend on the number of cores. Between them, these requests are won by each
+# search that runs in parallel, and free operations make many recipes tie.
+same_on_any_cores() {
+  "$PROGRAM" "$@" > expected
+  cat expected >> reports
+  for cores in 1 2 3 7; do
+    STET_CORES=$cores "$PROGRAM" "$@" > actual
+    cmp expected actual
+  done
+}
+
+same_on_any_cores 3^159 --effort 10
+same_on_any_cores 3^159 --effort 0 --slots 4
+same_on_any_cores 3^159 --effort 3 --multiply 0
+same_on_any_cores 3^2000 --effort 3 --slots 30 --square 0.8
+same_on_any_cores '2^163 - 2' --effort 3 --square 0
+same_on_any_cores '0xa7 * (2^256 - 1) / 255' --effort 3 --slots 3
+for method in 'sliding windows' 'runs of ones' 'continued fractions' 'tuned'; do
+  grep -q "^$method.*<- chosen" reports
+done
+
+# Output that can't be written isn't a success.
+code=0
+"$PROGRAM" 11 --effort 0 > /dev/full 2> err || code=$?
+test "$code" = 3
+grep -q 'the output is incomplete' err
