@@ -4,23 +4,33 @@ import os
 import random
 import re
 import subprocess
+from collections import namedtuple
 from fractions import Fraction
 
-STEP = re.compile(r"  t(\d+) = (x|t\d+)(?:(\^2)|\^\(2\^(\d+)\)| \* (x|t\d+)) +# .*")
+STEP = re.compile(r"  t(\d+) = (x|t\d+)(?:(\^2)|\^\(2\^(\d+)\)| \* (x|t\d+)) +# (.*)")
+HEADING = re.compile(r"Recipe: ([\d,]+) squarings?, ([\d,]+) multiplications?, ([\d,]+) slots?, cost ([\d.]+)")
+METHODS = ["square-and-multiply", "sliding windows", "runs of ones", "continued fractions", "tuned windows and runs"]
 BASE, MODULUS = 5, 2**127 - 1
 
+Totals = namedtuple("Totals", "squarings multiplications slots cost")
 
-def checked_cost(exponent, slots=8, square="1", multiply="1", effort=100):
-    """Checks every rule against the printed text, and returns the recipe's cost."""
-    options = dict(slots=slots, square=square, multiply=multiply, effort=effort, base=BASE, modulus=MODULUS)
-    command = [os.environ["PROGRAM"]] + [f"--{name}={value}" for name, value in options.items()]
-    output = subprocess.run(command, input=hex(exponent), capture_output=True, text=True, check=True).stdout
-    _, _, recipe, demonstration = output.split("\n\n")
-    heading, *steps, ending = recipe.split("\n")
 
+def describes(text, number):
+    """Returns true if the text is the number, or has the ends and the length of a long one."""
+    if ends := re.fullmatch(r"0x(\w{6})\.\.\.(\w{6}) \((\d+) bits\)", text):
+        bits = number.bit_length()
+        head = number >> 4 * ((bits + 3) // 4 - 6)
+        return (int(ends[1], 16), int(ends[2], 16), int(ends[3])) == (head, number & 0xFFFFFF, bits)
+    first, *rest = [1 << int(term[2:]) if term.startswith("2^") else int(term, 0) for term in text.split(" - ")]
+    return first - sum(rest) == number
+
+
+def follow(lines, exponent, slots):
+    """Follows a recipe's lines, and counts its squarings, multiplications and slots."""
+    *steps, ending = lines
     held, unread, squarings, multiplications = {"x": 1}, set(), 0, 0
     for step in steps:
-        slot, left, once, times, right = STEP.fullmatch(step).groups()
+        slot, left, once, times, right, comment = STEP.fullmatch(step).groups()
         if right:
             value = held[left] + held[right]
             multiplications += 1
@@ -29,22 +39,61 @@ def checked_cost(exponent, slots=8, square="1", multiply="1", effort=100):
             value = held[left] << count
             squarings += count
         unread -= {left, right}
+        assert describes(comment, value), step
         assert 1 <= int(slot) <= slots, step
         assert f"t{slot}" not in unread, f"{step} overwrites a value that was never used"
         held[f"t{slot}"] = value
         unread.add(f"t{slot}")
 
     result = ending.removeprefix("  return ")
-    assert held[result] == exponent, command
-    assert unread <= {result}, command
+    assert held[result] == exponent, ending
+    assert unread <= {result}, unread
+    return squarings, multiplications, len(held) - 1
 
-    cost = squarings * Fraction(square) + multiplications * Fraction(multiply)
-    ones = bin(exponent).count("1")
-    assert cost <= (exponent.bit_length() - 1) * Fraction(square) + (ones - 1) * Fraction(multiply)
-    stated = [Fraction(number) for number in re.findall(r"\d[\d.]*", heading.replace(",", ""))]
-    assert stated == [squarings, multiplications, len(held) - 1, cost], heading
-    assert demonstration.endswith(f"result  = {pow(BASE, exponent, MODULUS)}\n"), command
-    return cost
+
+def read_table(table):
+    """Returns the totals of each method that has a recipe, and the method that's marked as chosen."""
+    header, *rows = [re.split(r"  +", line) for line in table.split("\n")]
+    assert header == ["method", *Totals._fields], table
+    assert [row[0] for row in rows] == METHODS, table
+    [(chosen, mark)] = [(row[0], row[5:]) for row in rows if row[5:]]
+    assert mark == ["<- chosen"], table
+    return {row[0]: Totals(*map(Fraction, row[1:5])) for row in rows if row[1:] != ["-"] * 4}, chosen
+
+
+def checked_cost(exponent, slots=8, square="1", multiply="1", effort=100):
+    """Checks every line of the report against the rules, and returns the recipe's cost."""
+    options = dict(slots=slots, square=square, multiply=multiply, effort=effort, base=BASE, modulus=MODULUS)
+    command = [os.environ["PROGRAM"]] + [f"--{name}={value}" for name, value in options.items()]
+    output = subprocess.run(command, input=hex(exponent), capture_output=True, text=True, check=True).stdout
+    request, table, recipe, demonstration = output.split("\n\n")
+    summary = f"{request}\n{table}"
+
+    def priced(squarings, multiplications, slots_used):
+        cost = squarings * Fraction(square) + multiplications * Fraction(multiply)
+        return Totals(squarings, multiplications, slots_used, cost)
+
+    named, *settings = request.split("\n")
+    assert describes(named.removeprefix("Exponent: "), exponent), request
+    assert settings == [f"Costs: {square} to square, {multiply} to multiply", f"Slot limit: {slots}"], request
+
+    heading, *lines = recipe.split("\n")
+    totals = priced(*follow(lines, exponent, slots))
+    assert totals == tuple(Fraction(n.replace(",", "")) for n in HEADING.fullmatch(heading).groups()), heading
+
+    rows, chosen = read_table(table)
+    plain = priced(exponent.bit_length() - 1, bin(exponent).count("1") - 1, min(exponent - 1, 1))
+    assert totals.cost <= plain.cost, summary
+    assert rows["square-and-multiply"] == plain and rows[chosen] == totals, summary
+    for row in rows.values():
+        assert row == priced(*row[:3]) and row.slots <= slots, summary
+        # An operation at most doubles the exponent.
+        assert row.squarings + row.multiplications >= (exponent - 1).bit_length(), summary
+    assert chosen == min(rows, key=lambda m: (rows[m].cost, rows[m].slots, rows[m].multiplications)), summary
+
+    power = pow(BASE, exponent, MODULUS)
+    assert demonstration.endswith(f"  x       = {BASE}\n  modulus = {MODULUS}\n  result  = {power}\n"), summary
+    return totals.cost
 
 
 def shortest_lengths(most_steps):
