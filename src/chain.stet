@@ -22,6 +22,22 @@ pub fn Step.operands(self) -> (Entry, Entry) {
 // A chain's result is its last entry.
 pub data Chain { steps: List<Step> = [] }
 
+pub spec fn reads_entry(step: Step, entry: Int) -> Bool {
+  match step {
+    :square(source, _) => source == entry
+    :multiply(left, right) => left == entry or right == entry
+  }
+}
+
+// Every entry but the result is read by some step.
+pub spec fn has_no_unused_step(steps: [Step]) -> Bool {
+  every entry in 1..steps.size { is_read(steps, entry) }
+}
+
+pub spec fn is_read(steps: [Step], entry: Int) -> Bool {
+  any step in steps { reads_entry(step, entry) }
+}
+
 pub fn Chain.square(edit self, entry: Entry, times: Size) -> Entry {
   if times == 0 { return entry }
   @steps.push(:square(entry, times))

@@ -1,6 +1,6 @@
 // Tries each method on a request, and picks the cheapest recipe.
 import ./candidate { Candidate }
-import ./chain { Chain, square_and_multiply }
+import ./chain { Chain, has_no_unused_step, square_and_multiply }
 import ./costs { Costs }
 import ./fractions
 import ./recipe { Recipe }
@@ -36,6 +36,7 @@ pub fn plan(request: Request, effort: Effort) -> Plan {
   claim reached(result.recipe) == request.exponent.value()
   claim never_reads_overwritten(result.recipe)
   claim keeps_to_slots(result.recipe, request.slot_limit)
+  claim has_no_unused_step(result.recipe.chain.steps)
   claim cost_of(result.recipe.chain.steps, request.costs)
     <= plain_cost_of(request.exponent.value(), request.costs)
 

@@ -1,7 +1,7 @@
 // What every recipe has to satisfy, and the check that decides it. The searches only propose
 // recipes, so they're free to be clever: nothing is printed unless it passes here.
 import big { Nat }
-import ./chain { Entry, Step }
+import ./chain { Entry, Step, has_no_unused_step, is_read }
 import ./costs { Costs }
 import ./recipe { Recipe, Slot }
 
@@ -71,16 +71,21 @@ pub spec fn plain_cost_of(n: Int, costs: Costs) -> Int {
   plain_cost_of(n / 2, costs) + costs.square + if n % 2 == 1 { costs.multiply } else { 0 }
 }
 
-// Returns true if the recipe keeps every rule.
+pub spec fn keeps_every_rule(recipe: Recipe, request: Request) -> Bool {
+  keeps_to_slots(recipe, request.slot_limit)
+    and never_reads_overwritten(recipe)
+    and has_no_unused_step(recipe.chain.steps)
+    and reached(recipe) == request.exponent.value()
+    and cost_of(recipe.chain.steps, request.costs)
+      <= plain_cost_of(request.exponent.value(), request.costs)
+}
+
 pub fn Request.accepts(self, recipe: Recipe) -> Bool {
-  claim result
-    == (keeps_to_slots(recipe, @slot_limit)
-      and never_reads_overwritten(recipe)
-      and reached(recipe) == @exponent.value()
-      and cost_of(recipe.chain.steps, @costs) <= plain_cost_of(@exponent.value(), @costs))
+  claim result == keeps_every_rule(recipe, self)
 
   fits(recipe, @slot_limit)
     and has_sound_reads(recipe)
+    and reads_every_entry(recipe.chain.steps)
     and final_exponent(recipe).compare(@exponent) == 0
     and total_cost(recipe.chain.steps, @costs) <= plain_cost(@exponent, @costs)
 }
@@ -112,6 +117,25 @@ fn has_sound_reads(recipe: Recipe) -> Bool {
     if left > done or occupants.get(slots[left]) != left { return false }
     if right > done or occupants.get(slots[right]) != right { return false }
     occupants[slots[done + 1]] = done + 1
+  }
+
+  true
+}
+
+fn reads_every_entry(steps: [Step]) -> Bool {
+  claim result == has_no_unused_step(steps)
+
+  var was_read = List.filled(steps.size, false)
+  for done, step in steps {
+    invariant every entry in 0..steps.size { was_read[entry] == is_read(steps[..done], entry) }
+
+    (left, right) = step.operands()
+    was_read[left] = true
+    was_read[right] = true
+  }
+
+  for entry in 1..steps.size {
+    if not was_read[entry] { return false }
   }
 
   true

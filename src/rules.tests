@@ -4,6 +4,7 @@ import ./model { nat }
 // The entries are 1, 2, 3, 12 and 15. That's one operation fewer than square-and-multiply takes.
 const fifteen: List<Step> = [:square(0, 1), :multiply(1, 0), :square(2, 2), :multiply(3, 2)]
 const unit_costs = Costs { square: 1, multiply: 1 }
+const no_costs = Costs { square: 0, multiply: 0 }
 
 fn accepts(
   exponent: Int,
@@ -33,10 +34,15 @@ test "a recipe that takes too many slots, or writes to x, is rejected" {
 
 test "reading an overwritten slot is rejected, even if the answer comes out right" {
   // The last step wants the first step's x^2, and finds the second step's.
-  steps: List<Step> = [:square(0, 1), :square(0, 1), :multiply(1, 0)]
-  free_squarings = Costs { square: 0, multiply: 1 }
-  expect accepts(3, steps, [0, 1, 2, 1], costs: free_squarings)
-  expect not accepts(3, steps, [0, 1, 1, 1], costs: free_squarings)
+  steps: List<Step> = [:square(0, 1), :square(0, 1), :multiply(1, 2)]
+  expect accepts(4, steps, [0, 1, 2, 1], costs: no_costs)
+  expect not accepts(4, steps, [0, 1, 1, 1], costs: no_costs)
+}
+
+test "a step whose value goes unused is rejected, even if it's free" {
+  expect accepts(3, [:square(0, 1), :multiply(1, 0)], [0, 1, 1], costs: no_costs)
+  steps: List<Step> = [:square(0, 1), :square(0, 1), :multiply(each(1, 2), 0)]
+  expect not accepts(3, steps, [0, 1, 2, 1], costs: no_costs)
 }
 
 test "reading an entry before it's computed is rejected" {
