@@ -1,5 +1,5 @@
 // How the searches compare their recipes.
-import ./chain { Chain }
+import ./chain { Chain, cost_follows_counts, cost_of, multiplications_in }
 import ./costs { Costs }
 import ./recipe { Recipe, assign_slots }
 
@@ -8,9 +8,20 @@ pub data Score { cost: Int, slots: Size, multiplications: Int }
 
 pub Score is Ordered
 
-pub data Candidate { recipe: Recipe, score: Score }
+pub type Candidate {
+  pub readonly recipe: Recipe,
+  pub readonly costs: Costs,
+  pub readonly score: Score,
+}
+  // A score is always true of its recipe.
+  claim @score.cost == cost_of(@recipe.chain.steps, @costs)
+  claim @score.slots == @recipe.slot_count()
+  claim @score.multiplications == multiplications_in(@recipe.chain.steps)
 
 pub fn Candidate.new(take chain: Chain, costs: Costs) -> Candidate {
+  claim result.recipe.chain == old chain and result.costs == costs
+
+  proof cost_follows_counts(chain.steps, costs)
   counts = chain.counts()
   recipe = assign_slots(chain)
   score = Score {
@@ -19,5 +30,5 @@ pub fn Candidate.new(take chain: Chain, costs: Costs) -> Candidate {
     multiplications: counts.multiplications,
   }
 
-  Candidate { recipe, score }
+  Candidate { recipe, costs, score }
 }

@@ -1,7 +1,7 @@
 // Addition chains. Squaring a power of x doubles its exponent, and multiplying two powers adds
 // their exponents, so a chain that reaches n is a way to compute x^n.
 import big { Nat }
-import ./costs { Counts }
+import ./costs { Costs, Counts }
 
 // A position in a chain. Entry 0 is x itself, and step i makes entry i + 1.
 pub type Entry = Size
@@ -70,7 +70,30 @@ pub fn square_and_multiply(exponent: Nat) -> Chain {
   chain
 }
 
+pub spec fn squarings_in(steps: [Step]) -> Int {
+  steps.sum(step => if step is :square(_, times) { times } else { 0 })
+}
+
+pub spec fn multiplications_in(steps: [Step]) -> Int {
+  steps.count(step => step is :multiply(_, _))
+}
+
+pub spec fn cost_of(steps: [Step], costs: Costs) -> Int {
+  steps.sum(step => match step {
+    :square(_, times) => costs.square * times
+    :multiply(_, _) => costs.multiply
+  })
+}
+
+pub proof fn cost_follows_counts(steps: [Step], costs: Costs) {
+  claim cost_of(steps, costs)
+    == costs.square * squarings_in(steps) + costs.multiply * multiplications_in(steps)
+}
+
 pub fn Chain.counts(self) -> Counts {
+  claim result.squarings == squarings_in(@steps)
+  claim result.multiplications == multiplications_in(@steps)
+
   var counts = Counts {}
   for step in @steps {
     match step {

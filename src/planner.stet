@@ -1,10 +1,10 @@
 // Tries each method on a request, and picks the cheapest recipe.
 import ./candidate { Candidate }
-import ./chain { Chain, has_no_unused_step, square_and_multiply }
+import ./chain { Chain, cost_of, has_no_unused_step, square_and_multiply }
 import ./costs { Costs }
 import ./fractions
 import ./recipe { Recipe }
-import ./rules { Request, cost_of, keeps_to_slots, never_reads_overwritten, plain_cost_of, reached }
+import ./rules { Request, keeps_to_slots, never_reads_overwritten, plain_cost_of, reached }
 import ./seeds
 import ./tables { Table }
 import ./terms { Bits }
@@ -40,13 +40,26 @@ pub fn plan(request: Request, effort: Effort) -> Plan {
   claim cost_of(result.recipe.chain.steps, request.costs)
     <= plain_cost_of(request.exponent.value(), request.costs)
 
+  // No method has a cheaper recipe, at the user's costs.
+  claim every finding in result.findings {
+    if finding.best is some(other) {
+      cost_of(result.recipe.chain.steps, request.costs)
+        <= cost_of(other.recipe.chain.steps, request.costs)
+    }
+  }
+
   findings = find_each(request, effort)
-  (method, recipe) = cheapest(findings)
+  (method, best) = cheapest(findings)
+  recipe = best.recipe
   if not request.accepts(recipe) { panic("a search made a recipe that breaks the rules") }
   Plan { findings, method, recipe }
 }
 
 fn find_each(request: Request, effort: Effort) -> List<Finding> {
+  claim every finding in result {
+    if finding.best is some(best) { best.costs == request.costs }
+  }
+
   costs = request.costs
   var findings: List<Finding> = [
     Finding { method: :plain, best: Candidate(square_and_multiply(request.exponent), costs) },
@@ -96,10 +109,13 @@ fn first_chain(ranked: [Table], bits: Bits, request: Request) -> Chain? {
 }
 
 // A tie goes to the earlier method, which is the simpler.
-fn cheapest(findings: [Finding]) -> (Method, Recipe) {
-  entrants = findings.filter_map(each => each.best.map(best => (each.method, best)))
-  (method, best) = entrants.min_by(((_, candidate)) => candidate.score)
-    else panic("square-and-multiply fits any limit")
+fn cheapest(findings: [Finding]) -> (Method, Candidate) {
+  claim any finding in findings { finding.method == result.0 and finding.best == result.1 }
+  claim every finding in findings {
+    if finding.best is some(other) { result.1.score <= other.score }
+  }
 
-  (method, best.recipe)
+  entrants = findings.filter_map(each => each.best.map(best => (each.method, best)))
+  entrants.min_by(((_, candidate)) => candidate.score)
+    else panic("square-and-multiply fits any limit")
 }

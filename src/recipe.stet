@@ -8,7 +8,12 @@ pub type Slot = Size
 pub data Recipe { chain: Chain, slots: List<Slot> }
 
 // Returns how many temporary slots the recipe takes.
-pub fn Recipe.slot_count(self) -> Size { @slots.max() else 0 }
+pub fn Recipe.slot_count(self) -> Size {
+  claim every slot in @slots { slot <= result }
+  claim result == 0 or @slots.has(result)
+
+  @slots.max() else 0
+}
 
 // Frees each entry's slot as the entry is read for the last time, and only opens a new slot when
 // none is free. If every entry is used, no assignment for this order of steps takes fewer.

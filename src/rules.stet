@@ -1,7 +1,7 @@
 // What every recipe has to satisfy, and the check that decides it. The searches only propose
 // recipes, so they're free to be clever: nothing is printed unless it passes here.
 import big { Nat }
-import ./chain { Entry, Step, has_no_unused_step, is_read }
+import ./chain { Entry, Step, cost_of, has_no_unused_step, is_read }
 import ./costs { Costs }
 import ./recipe { Recipe, Slot }
 
@@ -56,13 +56,6 @@ pub spec fn slot_of(recipe: Recipe, entry: Int) -> Int { recipe.slots.get(entry)
 // The exponent in the slot that the recipe returns.
 pub spec fn reached(recipe: Recipe) -> Int {
   held(recipe, recipe.chain.steps.size, slot_of(recipe, recipe.chain.steps.size))
-}
-
-pub spec fn cost_of(steps: [Step], costs: Costs) -> Int {
-  steps.sum(step => match step {
-    :square(_, times) => costs.square * times
-    :multiply(_, _) => costs.multiply
-  })
 }
 
 // Plain square-and-multiply gets x^n by squaring x^(n / 2), and multiplying by x if n is odd.
