@@ -22,6 +22,24 @@ pub fn Step.operands(self) -> (Entry, Entry) {
 // A chain's result is its last entry.
 pub data Chain { steps: List<Step> = [] }
 
+// The exponent of each entry. One that's read before it's computed counts as 0.
+pub spec fn exponents_of(steps: [Step]) -> [Int] {
+  claim result.size == steps.size + 1 and result[0] == 1
+
+  last = steps.last() else return [1]
+  earlier = exponents_of(steps[..steps.size - 1])
+  earlier + [exponent_after(last, earlier)]
+}
+
+pub spec fn exponent_after(step: Step, earlier: [Int]) -> Int {
+  match step {
+    :square(entry, times) => (earlier.get(entry) else 0) * big.power(2, times)
+    :multiply(left, right) => (earlier.get(left) else 0) + (earlier.get(right) else 0)
+  }
+}
+
+pub spec fn result_of(steps: [Step]) -> Int { exponents_of(steps)[steps.size] }
+
 pub spec fn reads_entry(step: Step, entry: Int) -> Bool {
   match step {
     :square(source, _) => source == entry
