@@ -1,5 +1,7 @@
 // Addition chains. Squaring a power of x doubles its exponent, and multiplying two powers adds
 // their exponents, so a chain that reaches n is a way to compute x^n.
+part proofs/chain
+
 import big { Nat }
 import ./costs { Costs, Counts }
 
@@ -9,7 +11,9 @@ pub type Entry = Size
 pub const input: Entry = 0
 
 // Repeated squarings are one step, since most of a long chain is made of them.
-pub type Step = square(Entry, times: Size) | multiply(Entry, Entry)
+pub type Step = square(Entry, times: Repeats) | multiply(Entry, Entry)
+
+pub type Repeats = Size where it >= 1
 
 // Returns the entries that the step reads. For a squaring, they're the same.
 pub fn Step.operands(self) -> (Entry, Entry) {
@@ -39,6 +43,16 @@ pub spec fn exponent_after(step: Step, earlier: [Int]) -> Int {
 }
 
 pub spec fn result_of(steps: [Step]) -> Int { exponents_of(steps)[steps.size] }
+
+// No step reads an entry before it's computed.
+pub spec fn is_in_order(steps: [Step]) -> Bool {
+  every done, step in steps {
+    match step {
+      :square(entry, _) => entry <= done
+      :multiply(left, right) => left <= done and right <= done
+    }
+  }
+}
 
 pub spec fn reads_entry(step: Step, entry: Int) -> Bool {
   match step {
@@ -125,9 +139,14 @@ pub fn Chain.counts(self) -> Counts {
 
 // Counts how often each entry is read on the way to `goal`, which itself counts as read once.
 pub fn Chain.reads_toward(self, goal: Entry) -> List<Int> {
+  claim result.size == @steps.size + 1 and goal <= @steps.size
+  claim every entry, count in result { count == reads_ahead(@steps, goal, 0, entry) }
+
   var reads = List.filled(@steps.size + 1, 0)
   reads[goal] = 1
   for index in reverse 0..goal {
+    invariant every entry, count in reads { count == reads_ahead(@steps, goal, index, entry) }
+
     if reads[index + 1] == 0 { continue }
     (left, right) = @steps[index].operands()
     reads[left] += 1
@@ -140,17 +159,58 @@ pub fn Chain.reads_toward(self, goal: Entry) -> List<Int> {
 // Returns a chain that ends at `goal`, without the steps that it doesn't need. Neighboring
 // squarings are joined if nothing else reads the value between them.
 pub fn Chain.pruned(self, goal: Entry) -> Chain {
+  claim if is_in_order(@steps) {
+    result_of(result.steps) == exponents_of(@steps)[goal]
+      and is_in_order(result.steps)
+      and has_no_unused_step(result.steps)
+  }
+
+  claim squarings_in(result.steps) <= squarings_in(@steps[..goal])
+  claim multiplications_in(result.steps) <= multiplications_in(@steps[..goal])
+
   reads = @reads_toward(goal)
   var kept = List<Step>(), moved_to = List<Entry>.filled(goal + 1, input)
   kept.reserve(goal)
+  spec var origins: [Int] = [0]
   for index, step in @steps[..goal] {
+    invariant moved_to.size == goal + 1 and origins.size == kept.size + 1
+    invariant squarings_in(kept) <= squarings_in(@steps[..index])
+    invariant multiplications_in(kept) <= multiplications_in(@steps[..index])
+    invariant every at in moved_to { at <= kept.size }
+    invariant every at, entry in origins { 0 <= entry <= index and moved_to[entry] == at }
+    invariant is_in_order(kept)
+    invariant if is_in_order(@steps) and is_needed(@steps, goal, index, index) {
+      moved_to[index] == kept.size
+    }
+
+    invariant every entry in 0..index + 1 {
+      if is_in_order(@steps) and is_needed(@steps, goal, index, entry) {
+        origins[moved_to[entry]] == entry
+      }
+    }
+
+    invariant every at, entry in origins {
+      if is_in_order(@steps) { exponents_of(kept)[at] == exponents_of(@steps)[entry] }
+    }
+
+    invariant every at in 1..origins.size {
+      if is_in_order(@steps) {
+        is_read(kept, at) or is_needed(@steps, goal, index, origins[at])
+      }
+    }
+
+    proof step_makes_entry(@steps, index)
+    proof reads_only_fall(@steps, goal, index + 1, index + 1)
+    proof reads_only_fall(@steps, goal, index, step.operands().0)
     if reads[index + 1] == 0 { continue }
     match step {
       :multiply(left, right) => kept.push(:multiply(moved_to[left], moved_to[right]))
       :square(entry, times) => {
         is_only_read = reads[entry] == 1 and moved_to[entry] == kept.size
         if is_only_read and kept.last() is some(:square(source, earlier)) {
+          spec apart = kept
           kept[kept.size - 1] = :square(source, earlier + times)
+          proof squarings_join(apart, kept, times)
         } else {
           kept.push(:square(moved_to[entry], times))
         }
@@ -158,6 +218,7 @@ pub fn Chain.pruned(self, goal: Entry) -> Chain {
     }
 
     moved_to[index + 1] = kept.size
+    spec origins = origins[..kept.size] + [index + 1]
   }
 
   Chain { steps: kept }
@@ -165,11 +226,31 @@ pub fn Chain.pruned(self, goal: Entry) -> Chain {
 
 // Returns the same chain with each squaring written as a value times itself.
 pub fn Chain.without_squarings(self) -> Chain {
+  claim result_of(result.steps) == result_of(@steps)
+  claim squarings_in(result.steps) == 0
+  claim multiplications_in(result.steps) == squarings_in(@steps) + multiplications_in(@steps)
+
   var steps = List<Step>(), moved_to: List<Entry> = [input]
-  for step in @steps {
+  for index, step in @steps {
+    invariant moved_to.size == index + 1 and moved_to[index] == steps.size
+    invariant has_entries_at(steps, moved_to, exponents_of(@steps[..index]))
+    invariant squarings_in(steps) == 0
+    invariant multiplications_in(steps)
+      == squarings_in(@steps[..index]) + multiplications_in(@steps[..index])
+
     match step {
       :multiply(left, right) => steps.push(:multiply(moved_to[left], moved_to[right]))
       :square(entry, times) => for done in 0..times {
+        invariant has_entries_at(steps, moved_to, exponents_of(@steps[..index]))
+        invariant if done > 0 {
+          entry <= index
+            and result_of(steps) == exponents_of(@steps[..index])[entry] * big.power(2, done)
+        }
+
+        invariant squarings_in(steps) == 0
+        invariant multiplications_in(steps)
+          == squarings_in(@steps[..index]) + multiplications_in(@steps[..index]) + done
+
         source = if done == 0 { moved_to[entry] } else { steps.size }
         steps.push(:multiply(source, source))
       }
