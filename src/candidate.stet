@@ -19,7 +19,7 @@ pub type Candidate {
   claim @score.multiplications == multiplications_in(@recipe.chain.steps)
 
 pub fn Candidate.new(take chain: Chain, costs: Costs) -> Candidate {
-  claim result.recipe.chain == old chain and result.costs == costs
+  claim result.recipe == assign_slots(old chain) and result.costs == costs
 
   proof cost_follows_counts(chain.steps, costs)
   counts = chain.counts()

@@ -70,6 +70,20 @@ pub spec fn is_read(steps: [Step], entry: Int) -> Bool {
   any step in steps { reads_entry(step, entry) }
 }
 
+// Each step squares the latest entry, or multiplies it by x.
+pub spec fn is_straight(steps: [Step]) -> Bool {
+  every done, step in steps {
+    match step {
+      :square(entry, _) => entry == done
+      :multiply(left, right) => left == done and right == input
+    }
+  }
+}
+
+pub spec fn ones_in(n: Int) -> Int {
+  if n <= 0 { 0 } else { ones_in(n / 2) + n % 2 }
+}
+
 pub fn Chain.square(edit self, entry: Entry, times: Size) -> Entry {
   if times == 0 { return entry }
   @steps.push(:square(entry, times))
@@ -83,10 +97,27 @@ pub fn Chain.multiply(edit self, left: Entry, right: Entry) -> Entry {
 
 // Raises an entry to a power by square-and-multiply, from the highest bit down.
 pub fn Chain.raise_by_bits(edit self, base: Entry, exponent: Nat) -> Entry {
-  require not exponent.is_zero()
+  require not exponent.is_zero(), base <= @steps.size
+  claim result <= @steps.size
+  claim exponents_of(@steps)[result] == exponents_of(old @steps)[base] * exponent.value()
+  claim squarings_in(@steps) == squarings_in(old @steps) + big.bit_size(exponent.value()) - 1
+  claim multiplications_in(@steps) == multiplications_in(old @steps) + ones_in(exponent.value()) - 1
+  claim if (old @steps).is_empty() { is_straight(@steps) and result == @steps.size }
 
+  spec unit = exponents_of(@steps)[base]
   var power = base, reached = exponent.bit_length() - 1
   for bit in reverse 0..reached {
+    invariant base <= power <= @steps.size and bit <= reached
+    invariant exponents_of(@steps)[base] == unit
+    invariant exponents_of(@steps)[power] * big.power(2, reached - bit)
+      == unit * bits_from(exponent.value(), bit)
+    invariant squarings_in(@steps) + reached
+      == squarings_in(old @steps) + big.bit_size(exponent.value()) - 1
+    invariant multiplications_in(@steps)
+      == multiplications_in(old @steps) + ones_in(bits_from(exponent.value(), bit)) - 1
+    invariant if (old @steps).is_empty() { is_straight(@steps) and power == @steps.size }
+
+    proof one_more_bit(exponent.value(), bit)
     if exponent.has_bit(bit) {
       power = @multiply(@square(power, reached - bit), base)
       reached = bit
@@ -97,6 +128,11 @@ pub fn Chain.raise_by_bits(edit self, base: Entry, exponent: Nat) -> Entry {
 }
 
 pub fn square_and_multiply(exponent: Nat) -> Chain {
+  claim result_of(result.steps) == exponent.value()
+  claim squarings_in(result.steps) == big.bit_size(exponent.value()) - 1
+  claim multiplications_in(result.steps) == ones_in(exponent.value()) - 1
+  claim is_straight(result.steps)
+
   var chain = Chain {}
   _ = chain.raise_by_bits(input, exponent)
   chain

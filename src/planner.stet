@@ -1,10 +1,15 @@
 // Tries each method on a request, and picks the cheapest recipe.
 import ./candidate { Candidate }
-import ./chain { Chain, cost_of, has_no_unused_step, square_and_multiply }
+import ./chain {
+  Chain, cost_follows_counts, cost_of, has_no_unused_step, reads_entry, square_and_multiply,
+}
 import ./costs { Costs }
 import ./fractions
 import ./recipe { Recipe }
-import ./rules { Request, keeps_to_slots, never_reads_overwritten, plain_cost_of, reached }
+import ./rules {
+  Request, keeps_every_rule, keeps_to_slots, never_reads_overwritten, plain_cost_follows_bits,
+  plain_cost_of, reached,
+}
 import ./seeds
 import ./tables { Table }
 import ./terms { Bits }
@@ -61,9 +66,7 @@ fn find_each(request: Request, effort: Effort) -> List<Finding> {
   }
 
   costs = request.costs
-  var findings: List<Finding> = [
-    Finding { method: :plain, best: Candidate(square_and_multiply(request.exponent), costs) },
-  ]
+  var findings: List<Finding> = [Finding { method: :plain, best: plain_candidate(request) }]
 
   // A value can be multiplied by itself, so a squaring never has to cost more than that.
   avoids_squaring = costs.square > costs.multiply
@@ -80,6 +83,20 @@ fn find_each(request: Request, effort: Effort) -> List<Finding> {
   }
 
   findings
+}
+
+fn plain_candidate(request: Request) -> Candidate {
+  require not request.exponent.is_zero()
+
+  // Every request has a recipe that passes the check.
+  claim keeps_every_rule(result.recipe, request)
+  claim result.costs == request.costs
+
+  chain = square_and_multiply(request.exponent)
+  proof cost_follows_counts(chain.steps, request.costs)
+  proof plain_cost_follows_bits(request.exponent.value(), request.costs)
+  prove every entry in 1..chain.steps.size { reads_entry(chain.steps[entry], entry) }
+  Candidate(chain, request.costs)
 }
 
 fn search(request: Request, effort: Effort) -> List<(Method, Chain?)> {

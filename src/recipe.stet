@@ -1,5 +1,5 @@
 // A recipe is a chain whose entries have been given slots to live in.
-import ./chain { Chain, exponents_of, reads_entry, result_of }
+import ./chain { Chain, exponents_of, is_straight, reads_entry, result_of }
 import ./rules { held, is_intact, keeps_to_slots, never_reads_overwritten, reached }
 
 // Slot 0 holds x, which is never written. The temporary slots are numbered from 1.
@@ -21,6 +21,7 @@ pub fn Recipe.slot_count(self) -> Size {
 pub fn assign_slots(take chain: Chain) -> Recipe {
   claim result.chain == old chain
   claim keeps_to_slots(result, result.slot_count())
+  claim if is_straight(result.chain.steps) { result.slot_count() <= 1 }
   claim never_reads_overwritten(result)
   claim reached(result) == result_of(result.chain.steps) by {
     intact_slots_hold_their_entries(result, result.chain.steps.size)
@@ -32,6 +33,7 @@ pub fn assign_slots(take chain: Chain) -> Recipe {
   for index, step in chain.steps {
     invariant slots.size == index + 1 and slots[0] == 0 and 0 <= opened <= index
     invariant every entry in 1..index + 1 { 1 <= slots[entry] <= opened }
+    invariant if is_straight(chain.steps) { opened <= 1 }
     invariant every slot in free { 1 <= slot <= opened }
     invariant every j in 0..free.size {
       every i in 0..j { free[i] != free[j] }
@@ -76,7 +78,9 @@ fn last_readers(chain: Chain) -> List<Size> {
   claim result.size == chain.steps.size + 1
   claim every index, step in chain.steps {
     every entry in 0..result.size {
-      if reads_entry(step, entry) { index <= result[entry] }
+      if reads_entry(step, entry) {
+        index <= result[entry] < chain.steps.size and reads_entry(chain.steps[result[entry]], entry)
+      }
     }
   }
 

@@ -1,7 +1,7 @@
 // What every recipe has to satisfy, and the check that decides it. The searches only propose
 // recipes, so they're free to be clever: nothing is printed unless it passes here.
 import big { Nat }
-import ./chain { Entry, Step, cost_of, has_no_unused_step, is_read }
+import ./chain { Entry, Step, cost_of, has_no_unused_step, is_read, ones_in }
 import ./costs { Costs }
 import ./recipe { Recipe, Slot }
 
@@ -62,6 +62,14 @@ pub spec fn reached(recipe: Recipe) -> Int {
 pub spec fn plain_cost_of(n: Int, costs: Costs) -> Int {
   if n <= 1 { return 0 }
   plain_cost_of(n / 2, costs) + costs.square + if n % 2 == 1 { costs.multiply } else { 0 }
+}
+
+pub proof fn plain_cost_follows_bits(n: Int, costs: Costs) {
+  require n >= 1
+  claim plain_cost_of(n, costs)
+    == costs.square * (big.bit_size(n) - 1) + costs.multiply * (ones_in(n) - 1)
+
+  if n > 1 { plain_cost_follows_bits(n / 2, costs) }
 }
 
 pub spec fn keeps_every_rule(recipe: Recipe, request: Request) -> Bool {

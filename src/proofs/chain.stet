@@ -60,3 +60,14 @@ proof fn squarings_join(steps: [Step], joined: [Step], added: Int) {
 
   if steps[steps.size - 1] is :square(_, done) { big.exponents_add(2, done, added) }
 }
+
+// The number that n's bits make, from this one up.
+spec fn bits_from(n: Int, bit: Int) -> Int { n / big.power(2, bit) }
+
+proof fn one_more_bit(n: Int, bit: Int) {
+  require n >= 0, bit >= 0
+  claim bits_from(n, bit) == 2 * bits_from(n, bit + 1) + bits_from(n, bit) % 2
+  claim ones_in(bits_from(n, bit)) == ones_in(bits_from(n, bit + 1)) + bits_from(n, bit) % 2
+
+  big.division_by_product(n, big.power(2, bit), 2)
+}
