@@ -28,3 +28,5 @@
   and not in time. More effort usually gives a cheaper recipe, but not always.
 - If a squaring costs more than a multiplication, the recipe multiplies a value by itself instead.
   The row for square-and-multiply still pays for its squarings.
+- If a bug in a search makes the cheapest recipe break a rule, its row in the table says so, and the
+  next cheapest that keeps the rules is printed. The exit code is still 0.

@@ -23,8 +23,12 @@ pub table Method | title: Str {
   tuned          | "tuned windows and runs"
 }
 
-// A method's best recipe within the slot limit, if it has one.
-pub data Finding { method: Method, best: Candidate? }
+pub type Outcome =
+  | found(Candidate)  // the method's best recipe within the slot limit
+  | nothing
+  | rejected  // its recipe failed the check, which means that the search has a bug
+
+pub data Finding { method: Method, outcome: Outcome }
 
 pub data Plan { findings: List<Finding>, method: Method, recipe: Recipe }
 
@@ -45,28 +49,104 @@ pub fn plan(request: Request, effort: Effort) -> Plan {
   claim cost_of(result.recipe.chain.steps, request.costs)
     <= plain_cost_of(request.exponent.value(), request.costs)
 
-  // No method has a cheaper recipe, at the user's costs.
+  // No method has a cheaper recipe at the user's costs, unless it broke a rule.
   claim every finding in result.findings {
-    if finding.best is some(other) {
+    if finding.outcome is :found(other) {
       cost_of(result.recipe.chain.steps, request.costs)
         <= cost_of(other.recipe.chain.steps, request.costs)
     }
   }
 
-  findings = find_each(request, effort)
-  (method, best) = cheapest(findings)
-  recipe = best.recipe
-  if not request.accepts(recipe) { panic("a search made a recipe that breaks the rules") }
-  Plan { findings, method, recipe }
+  claim is_priced_at(result.findings, request.costs)
+
+  choose(request, find_each(request, effort))
+}
+
+pub spec fn is_priced_at(findings: [Finding], costs: Costs) -> Bool {
+  every finding in findings {
+    if finding.outcome is :found(best) { best.costs == costs }
+  }
+}
+
+spec fn is_valid(finding: Finding, request: Request) -> Bool {
+  finding.outcome is :found(best) and keeps_every_rule(best.recipe, request)
+}
+
+// Picks the best recipe that passes the check. That takes seconds on the longest exponents, so
+// recipes are checked in order, and only until one passes.
+fn choose(request: Request, take findings: List<Finding>) -> Plan {
+  proved require findings.size > 0 and is_valid(findings[0], request)
+  claim terminates
+  claim keeps_every_rule(result.recipe, request)
+
+  // The recipe is the named method's, and no other that's left has a better score.
+  claim any finding in result.findings {
+    finding.method == result.method
+      and finding.outcome is :found(best)
+      and best.recipe == result.recipe
+      and is_best(best, result.findings)
+  }
+
+  // A recipe is only rejected if it breaks a rule.
+  claim result.findings.size == old findings.size
+  claim every at, finding in old findings {
+    is_kept_if_valid(finding, result.findings[at], request)
+  }
+
+  loop {
+    invariant findings.size == old findings.size
+    invariant every at, finding in old findings { is_kept_if_valid(finding, findings[at], request) }
+    decreases findings.count(finding => finding.outcome is :found(_))
+
+    (at, best) = cheapest(findings)
+    if request.accepts(best.recipe) {
+      return Plan { method: findings[at].method, findings, recipe: best.recipe }
+    }
+
+    findings[at].outcome = :rejected
+  }
+}
+
+spec fn is_kept_if_valid(before: Finding, after: Finding, request: Request) -> Bool {
+  after == before
+    or (after == Finding { ..before, outcome: :rejected } and not is_valid(before, request))
+}
+
+spec fn is_best(best: Candidate, findings: [Finding]) -> Bool {
+  every finding in findings {
+    if finding.outcome is :found(other) { best.score <= other.score }
+  }
+}
+
+// A tie goes to the earlier method, which is the simpler.
+fn cheapest(findings: [Finding]) -> (Size, Candidate) {
+  proved require findings.size > 0 and findings[0].outcome is :found(_)
+  claim never panics
+  claim result.0 < findings.size and findings[result.0].outcome == :found(result.1)
+  claim is_best(result.1, findings)
+
+  :found(plain) = findings[0].outcome else panic("square-and-multiply fits any limit")
+  var winner: Size = 0, best = plain
+  for at, finding in findings {
+    invariant winner < findings.size and findings[winner].outcome == :found(best)
+    invariant is_best(best, findings[..at])
+
+    if finding.outcome is :found(other) and other.score < best.score {
+      (winner, best) = (at, other)
+    }
+  }
+
+  (winner, best)
 }
 
 fn find_each(request: Request, effort: Effort) -> List<Finding> {
-  claim every finding in result {
-    if finding.best is some(best) { best.costs == request.costs }
-  }
+  claim is_priced_at(result, request.costs)
+  claim result.size > 0 and is_valid(result[0], request)
 
   costs = request.costs
-  var findings: List<Finding> = [Finding { method: :plain, best: plain_candidate(request) }]
+  var findings: List<Finding> = [
+    Finding { method: :plain, outcome: :found(plain_candidate(request)) },
+  ]
 
   // A value can be multiplied by itself, so a squaring never has to cost more than that.
   avoids_squaring = costs.square > costs.multiply
@@ -76,10 +156,13 @@ fn find_each(request: Request, effort: Effort) -> List<Finding> {
   }
 
   for (method, found) in search(capped, effort) {
-    best = found.map(
-      chain => Candidate(if avoids_squaring { chain.without_squarings() } else { chain }, costs)
-    )
-    findings.push(Finding { method, best })
+    outcome: Outcome = match found {
+      some(chain) =>
+        :found(Candidate(if avoids_squaring { chain.without_squarings() } else { chain }, costs))
+      none => :nothing
+    }
+
+    findings.push(Finding { method, outcome })
   }
 
   findings
@@ -123,16 +206,4 @@ fn search(request: Request, effort: Effort) -> List<(Method, Chain?)> {
 
 fn first_chain(ranked: [Table], bits: Bits, request: Request) -> Chain? {
   ranked.first().map(table => table.chain_for(bits, request.costs))
-}
-
-// A tie goes to the earlier method, which is the simpler.
-fn cheapest(findings: [Finding]) -> (Method, Candidate) {
-  claim any finding in findings { finding.method == result.0 and finding.best == result.1 }
-  claim every finding in findings {
-    if finding.best is some(other) { result.1.score <= other.score }
-  }
-
-  entrants = findings.filter_map(each => each.best.map(best => (each.method, best)))
-  entrants.min_by(((_, candidate)) => candidate.score)
-    else panic("square-and-multiply fits any limit")
 }

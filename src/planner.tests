@@ -1,3 +1,4 @@
+import ./chain { Step }
 import ./costs { Counts }
 import ./formula
 import ./model { Shape, exponent_in_slots, exponent_with, nat, uses_every_step }
@@ -12,7 +13,11 @@ fn expect_rules_hold(request: Request) {
   cost = costs.of_counts(found.recipe.chain.counts())
   expect cost <= plain
   for each in found.findings {
-    some(best) = each.best else continue
+    expect each.outcome is not :rejected
+    :found(best) = each.outcome else continue
+
+    // A method that loses may be dearer than square-and-multiply, but may break no other rule.
+    expect request.accepts(best.recipe) == (best.score.cost <= plain)
     expect exponent_in_slots(best.recipe) == exponent
     expect best.recipe.slots[1..].all(slot => 1 <= slot <= slot_limit)
     expect uses_every_step(best.recipe.chain)
@@ -36,7 +41,11 @@ test "the rules hold for every short exponent" {
 // Returns how many operations a method needs, or none if it has no recipe.
 fn length_by(method: Method, exponent: Str, slot_limit: Size, effort: Effort = 0) -> Int? {
   request = Request { exponent: formula.parse(exponent), costs: unit_costs, slot_limit }
-  plan(request, effort).findings[Int(method)].best?.score.cost
+  match plan(request, effort).findings[Int(method)].outcome {
+    :found(best) => best.score.cost
+    :nothing => none
+    :rejected => panic("a search broke a rule")
+  }
 }
 
 test "more slots allow wider windows" {
@@ -62,4 +71,45 @@ test "a squaring that's dearer than a multiplication is done as one" {
   expect counts_at(16, 2, 2) == Counts { squarings: 4 }
   expect counts_at(16, 3, 2) == Counts { multiplications: 4 }
   expect counts_at(15, 3, 2) == Counts { multiplications: 5 }
+}
+
+// Chooses among square-and-multiply and these chains, which stand for the methods after it.
+fn choice(exponent: Int, slot_limit: Size, costs: Costs, proposals: [List<Step>]) -> Plan {
+  request = Request { exponent: nat(exponent), costs, slot_limit }
+  var findings: List<Finding> = [
+    Finding { method: :plain, outcome: :found(plain_candidate(request)) },
+  ]
+  for at, steps in proposals {
+    findings.push(Finding {
+      method: Method.all[at + 1],
+      outcome: :found(Candidate(Chain { steps }, costs)),
+    })
+  }
+
+  choose(request, findings)
+}
+
+fn Plan.rejected(self) -> List<Method> {
+  @findings.filter(each => each.outcome is :rejected).map(each => each.method)
+}
+
+const fifteen: List<Step> = [:square(0, 1), :multiply(1, 0), :square(2, 2), :multiply(3, 2)]
+const sixteen: List<Step> = [:square(0, 4)]
+
+test "a cheaper recipe that breaks a rule gives way to the next best" {
+  roomy = choice(15, 2, unit_costs, [sixteen, fifteen])
+  expect roomy.method == :runs and roomy.rejected() == [:windows]
+  expect roomy.recipe.chain.steps == fifteen
+
+  tight = choice(15, 1, unit_costs, [sixteen, fifteen])
+  expect tight.method == :plain and tight.rejected() == [:windows, :runs]
+  expect exponent_in_slots(tight.recipe) == nat(15)
+}
+
+test "a tie goes to fewer slots, then to fewer multiplications, and then to the earlier method" {
+  // Square-and-multiply has one multiplication more, and one slot less.
+  expect choice(15, 2, Costs { square: 0, multiply: 0 }, [fifteen]).method == :plain
+
+  multiplied = Chain { steps: fifteen }.without_squarings().steps
+  expect choice(15, 2, unit_costs, [multiplied, fifteen, fifteen]).method == :runs
 }

@@ -44,7 +44,7 @@ pub fn comparison_text(plan: Plan) -> Text {
   var rows: List<List<Text>> = [["method", "squarings", "multiplications", "slots", "cost"]]
   for finding in plan.findings {
     var row: List<Text> = [finding.method.title]
-    if finding.best is some(best) {
+    if finding.outcome is :found(best) {
       counts = best.recipe.chain.counts()
       row += ["{counts.squarings}", "{counts.multiplications}", "{best.score.slots}"]
       row.push(cost_text(best.score.cost))
@@ -53,6 +53,7 @@ pub fn comparison_text(plan: Plan) -> Text {
     }
 
     if finding.method == plan.method { row.push("<- chosen") }
+    if finding.outcome is :rejected { row.push("<- broke a rule, which is a bug in powchain") }
     rows.push(row)
   }
 

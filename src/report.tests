@@ -1,4 +1,6 @@
+import ./candidate { Candidate }
 import ./chain { Chain }
+import ./planner { Finding }
 import ./recipe { assign_slots }
 
 fn brief_of_hex(digits: Str) -> Text {
@@ -30,3 +32,19 @@ test "a recipe is printed a step to a line" {
 
 expect recipe_text(assign_slots(Chain {}), Costs { square: 1, multiply: 1 })
   == "Recipe: 0 squarings, 0 multiplications, 0 slots, cost 0\n  return x\n"
+
+test "the table owns up to a recipe that was rejected" {
+  plain = Candidate(Chain { steps: [:square(0, 2)] }, Costs { square: 800, multiply: 1000 })
+  findings: List<Finding> = [
+    Finding { method: :plain, outcome: :found(plain) },
+    Finding { method: :windows, outcome: :rejected },
+    Finding { method: :runs, outcome: :nothing },
+  ]
+
+  table = comparison_text(Plan { findings, method: :plain, recipe: plain.recipe })
+  expect table.lines()[1..].map(line => line.words().list().join(" ")) == [
+    "square-and-multiply 2 0 1 1.6 <- chosen",
+    "sliding windows - - - - <- broke a rule, which is a bug in powchain",
+    "runs of ones - - - -",
+  ]
+}
