@@ -1,7 +1,12 @@
 // The text that the command prints.
+part proofs/report
+
 import big { Nat }
 import unicode
 import ./costs { Costs, cost_text }
+import ./notation {
+  assignment_at, read_assignment, read_return, read_slot, read_squaring, words_of,
+}
 import ./planner { Plan }
 import ./recipe { Recipe, Slot }
 import ./rules { Request }
@@ -9,7 +14,53 @@ import ./rules { Request }
 const comment_column = 24
 
 fn slot_name(slot: Slot) -> Text {
+  claim read_slot(result) == slot
+  claim is_word(result) and not result.bytes.has('^')
+
+  proof int_reads_back(slot, 0)
   if slot == 0 { "x" } else { "t{slot}" }
+}
+
+fn squaring_text(source: Slot, times: Size) -> Text {
+  claim read_squaring(result) is some((slot, count)) and slot == source and count == times
+  claim is_word(result)
+
+  proof int_reads_back(times, 0)
+  power = if times == 1 { "2" } else { "(2^{times})" }
+  "{slot_name(source)}^{power}"
+}
+
+fn step_line(recipe: Recipe, index: Size, comment: Str) -> Text {
+  claim read_assignment(result) == assignment_at(recipe, index)
+  claim result.bytes.has('\n') == comment.bytes.has('\n')
+
+  slots = recipe.slots
+  target = slot_name(slots[index + 1])
+  words: List<Text> = match recipe.chain.steps[index] {
+    :square(entry, times) => [target, "=", squaring_text(slots[entry], times)]
+    :multiply(left, right) => [target, "=", slot_name(slots[left]), "*", slot_name(slots[right])]
+  }
+
+  commented(words, comment)
+}
+
+fn commented(words: [Text], comment: Str) -> Text {
+  proved require every word in words { is_word(word) }
+  claim words_of(result) == words + ["#"] + words_of(comment)
+  claim result.bytes.has('\n') == comment.bytes.has('\n')
+
+  code = words.join(" ")
+  padded = code.pad_end(comment_column)
+  proof joined_words_read_back(words)
+  proof padding_adds_no_word(code, comment_column - code.char_count())
+  proof comment_adds_its_words(padded, comment)
+  "  {padded} # {comment}"
+}
+
+fn return_line(slot: Slot) -> Text {
+  claim read_return(result) == slot and not result.bytes.has('\n')
+
+  "  return {slot_name(slot)}"
 }
 
 // Describes a positive exponent in a few characters, however long it is.
@@ -71,24 +122,16 @@ pub fn recipe_text(recipe: Recipe, costs: Costs) -> Text {
   slots = recipe.slots
   var exponents = List.filled(recipe.slot_count() + 1, Nat.from_u64(1))
   for index, step in recipe.chain.steps {
-    (operation, exponent) = match step {
-      :square(entry, times) => (
-        "{slot_name(slots[entry])}^{if times == 1 { "2" } else { "(2^{times})" }}",
-        exponents[slots[entry]].shl(times),
-      )
-      :multiply(left, right) => (
-        "{slot_name(slots[left])} * {slot_name(slots[right])}",
-        exponents[slots[left]].add(exponents[slots[right]]),
-      )
+    exponent = match step {
+      :square(entry, times) => exponents[slots[entry]].shl(times)
+      :multiply(left, right) => exponents[slots[left]].add(exponents[slots[right]])
     }
 
-    target = slots[index + 1]
-    assignment = "{slot_name(target)} = {operation}"
-    text.add("  {assignment.pad_end(comment_column)} # {brief(exponent)}\n")
-    exponents[target] = exponent
+    text.add("{step_line(recipe, index, brief(exponent))}\n")
+    exponents[slots[index + 1]] = exponent
   }
 
-  text.add("  return {slot_name(slots[recipe.chain.steps.size])}\n")
+  text.add("{return_line(slots[recipe.chain.steps.size])}\n")
   text
 }
 
