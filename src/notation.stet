@@ -1,5 +1,6 @@
 // What a printed recipe means to someone who has only its text. None of this is run. It's here so
 // that report.stet's claims can be about what a user copies.
+import big
 import ./recipe { Recipe }
 import ./rules { slot_of }
 
@@ -48,4 +49,37 @@ pub spec fn assignment_at(recipe: Recipe, index: Int) -> Assignment? {
     :square(entry, times) => :square(target, slot_of(recipe, entry), times)
     :multiply(left, right) => :multiply(target, slot_of(recipe, left), slot_of(recipe, right))
   }
+}
+
+// The text has a line for each step, in order, and then one that returns the result.
+pub spec fn spells(text: [u8], recipe: Recipe) -> Bool {
+  (lines, size) = (text.parts('\n'), recipe.chain.steps.size)
+  lines.size == size + 1
+    and (every index in 0..size {
+      read_assignment(lines[index]) == assignment_at(recipe, index)
+    })
+    and read_return(lines[size]) == slot_of(recipe, size)
+}
+
+// The exponent of x in a slot after the first `done` lines, or none if it has no proper value.
+pub spec fn held_by_reader(lines: [[u8]], done: Int, slot: Int) -> Int? {
+  decreases done
+
+  if done <= 0 {
+    return if slot == 0 { 1 } else { none }
+  }
+
+  match try read_assignment(try lines.get(done - 1)) {
+    :square(target, source, times) if target == slot =>
+      (try held_by_reader(lines, done - 1, source)) * big.power(2, times)
+    :multiply(target, left, right) if target == slot =>
+      (try held_by_reader(lines, done - 1, left)) + (try held_by_reader(lines, done - 1, right))
+    else => held_by_reader(lines, done - 1, slot)
+  }
+}
+
+// The exponent that a reader gets by following the text.
+pub spec fn reached_by_reader(text: [u8]) -> Int? {
+  lines = text.parts('\n')
+  held_by_reader(lines, lines.size - 1, try read_return(lines[lines.size - 1]))
 }

@@ -5,11 +5,14 @@ import big { Nat }
 import unicode
 import ./costs { Costs, cost_text }
 import ./notation {
-  assignment_at, read_assignment, read_return, read_slot, read_squaring, words_of,
+  assignment_at, read_assignment, read_return, read_slot, read_squaring, held_by_reader,
+  reached_by_reader, spells, words_of,
 }
 import ./planner { Plan }
 import ./recipe { Recipe, Slot }
-import ./rules { Request }
+import ./rules {
+  Request, held, is_intact, keeps_to_slots, never_reads_overwritten, reached, slot_of,
+}
 
 const comment_column = 24
 
@@ -30,9 +33,11 @@ fn squaring_text(source: Slot, times: Size) -> Text {
   "{slot_name(source)}^{power}"
 }
 
-fn step_line(recipe: Recipe, index: Size, comment: Str) -> Text {
+fn step_line(recipe: Recipe, index: Size, exponent: Nat) -> Text {
+  // The comment is about the exponent that this step really reaches.
+  proved require exponent.value() == held(recipe, index + 1, slot_of(recipe, index + 1))
   claim read_assignment(result) == assignment_at(recipe, index)
-  claim result.bytes.has('\n') == comment.bytes.has('\n')
+  claim not result.bytes.has('\n')
 
   slots = recipe.slots
   target = slot_name(slots[index + 1])
@@ -41,7 +46,7 @@ fn step_line(recipe: Recipe, index: Size, comment: Str) -> Text {
     :multiply(left, right) => [target, "=", slot_name(slots[left]), "*", slot_name(slots[right])]
   }
 
-  commented(words, comment)
+  commented(words, brief(exponent))
 }
 
 fn commented(words: [Text], comment: Str) -> Text {
@@ -65,6 +70,8 @@ fn return_line(slot: Slot) -> Text {
 
 // Describes a positive exponent in a few characters, however long it is.
 fn brief(exponent: Nat) -> Text {
+  claim not result.bytes.has('\n')
+
   bits = exponent.bit_length()
   if bits <= 16 { return exponent.decimal() }
 
@@ -74,12 +81,13 @@ fn brief(exponent: Nat) -> Text {
     return if zeros == 0 { "2^{bits} - 1" } else { "2^{bits} - 2^{zeros}" }
   }
 
-  digits = bits.ceil_div(4)
-  if digits <= 16 { return "0x{exponent.to_radix(16)}" }
-  head = exponent.shr(4 * (digits - 6)).to_radix(16)
-  tail = exponent.low_bits(24).to_radix(16).pad_start(6, '0')
-  "0x{head}...{tail} ({bits} bits)"
+  if bits <= 64 { return "0x{low_word(exponent).hex(1)}" }
+  head = low_word(exponent.shr(4 * (bits.ceil_div(4) - 6)))
+  tail = low_word(exponent.low_bits(24))
+  "0x{head.hex(6)}...{tail.hex(6)} ({bits} bits)"
 }
+
+fn low_word(number: Nat) -> u64 { number.low_limbs(1)[0] }
 
 pub fn request_text(request: Request) -> Text {
   """
@@ -111,28 +119,46 @@ pub fn comparison_text(plan: Plan) -> Text {
   unicode.format_table(rows, [:left, :right, :right, :right, :right])
 }
 
-// Lists the steps, each with the exponent that it reaches.
 pub fn recipe_text(recipe: Recipe, costs: Costs) -> Text {
   counts = recipe.chain.counts()
   var text = "Recipe: {counts.squarings.with_noun("squaring", "squarings")}, "
   text.add("{counts.multiplications.with_noun("multiplication", "multiplications")}, ")
   text.add("{recipe.slot_count().with_noun("slot", "slots")}, ")
   text.add("cost {cost_text(costs.of_counts(counts))}\n")
+  text + steps_text(recipe) + "\n"
+}
+
+// Lists the steps, each with the exponent that it reaches.
+fn steps_text(recipe: Recipe) -> Text {
+  claim spells(result, recipe)
+  claim if keeps_to_slots(recipe, recipe.slot_count()) and never_reads_overwritten(recipe) {
+    reached_by_reader(result) == reached(recipe)
+  } by {
+    reader_holds_the_same(result, recipe, recipe.chain.steps.size)
+  }
 
   slots = recipe.slots
-  var exponents = List.filled(recipe.slot_count() + 1, Nat.from_u64(1))
-  for index, step in recipe.chain.steps {
+  var lines = List<Text>(), exponents = List.filled(recipe.slot_count() + 1, Nat.zero())
+  exponents[0] = Nat.from_u64(1)
+  for done, step in recipe.chain.steps {
+    invariant every slot, exponent in exponents { exponent.value() == held(recipe, done, slot) }
+    invariant lines.size == done
+    invariant every index, line in lines {
+      read_assignment(line) == assignment_at(recipe, index) and not line.bytes.has('\n')
+    }
+
     exponent = match step {
       :square(entry, times) => exponents[slots[entry]].shl(times)
       :multiply(left, right) => exponents[slots[left]].add(exponents[slots[right]])
     }
 
-    text.add("{step_line(recipe, index, brief(exponent))}\n")
-    exponents[slots[index + 1]] = exponent
+    lines.push(step_line(recipe, done, exponent))
+    exponents[slots[done + 1]] = exponent
   }
 
-  text.add("{return_line(slots[recipe.chain.steps.size])}\n")
-  text
+  lines.push(return_line(slots[recipe.chain.steps.size]))
+  proof joined_lines_read_back(lines)
+  lines.join("\n")
 }
 
 pub fn demonstration_text(base: Nat, modulus: Nat, power: Nat) -> Text {

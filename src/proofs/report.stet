@@ -42,3 +42,28 @@ proof fn comment_adds_its_words(code: [u8], comment: [u8]) {
   space_parts_words("  " + code, "#")
   space_parts_words("  " + code + " #", comment)
 }
+
+proof fn joined_lines_read_back(lines: [[u8]]) {
+  require lines.size > 0, every line in lines { not line.has('\n') }
+  decreases lines.size
+  claim lines.join("\n").parts('\n') == lines
+
+  (earlier, last) = (lines[..lines.size - 1], lines[lines.size - 1])
+  parts_join(earlier.join("\n"), '\n', last)
+  if earlier.size > 0 { joined_lines_read_back(earlier) }
+}
+
+proof fn reader_holds_the_same(text: [u8], recipe: Recipe, done: Int) {
+  require spells(text, recipe), never_reads_overwritten(recipe)
+  require recipe.slots.size == recipe.chain.steps.size + 1, recipe.slots[0] == 0
+  require 0 <= done <= recipe.chain.steps.size
+  decreases done
+  claim every entry in 0..done + 1 {
+    if is_intact(recipe.slots, entry, done) {
+      held_by_reader(text.parts('\n'), done, recipe.slots[entry])
+        == held(recipe, done, recipe.slots[entry])
+    }
+  }
+
+  if done > 0 { reader_holds_the_same(text, recipe, done - 1) }
+}
