@@ -26,3 +26,7 @@ test cost_text {
   265_000 => "265"
   214_201 => "214.201"
 }
+
+test "a printed cost reads back exactly" (thousandths: Size) {
+  expect Cost.read(cost_text(thousandths))?.units == thousandths
+}

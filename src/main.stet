@@ -8,7 +8,7 @@ import ./demonstration
 import ./formula
 import ./planner
 import ./report
-import ./rules { Request, SlotLimit }
+import ./rules { Request, SlotLimit, keeps_every_rule }
 
 type CostOption = Cost where 0 <= it <= 1_000_000, "must be from 0 to 1000000"
 
@@ -50,6 +50,13 @@ fn read_exponent(options: Options) -> Nat {
 }
 
 fn run(options: Options) -> Text fails BadInput {
+  // The request has the user's own limit and costs.
+  claim before answer(asked, _, _, _) {
+    asked.slot_limit == options.slots
+      and asked.costs.square == options.square.units
+      and asked.costs.multiply == options.multiply.units
+  }
+
   base = read_number("base", options.base)
   modulus = read_positive("modulus", options.modulus)
   request = Request {
@@ -58,7 +65,26 @@ fn run(options: Options) -> Text fails BadInput {
     slot_limit: options.slots,
   }
 
-  plan = planner.plan(request, options.effort)
+  answer(request, options.effort, base, modulus)
+}
+
+fn answer(request: Request, effort: planner.Effort, base: Nat, modulus: Nat) -> Text {
+  // The recipe that's printed keeps every rule, and is priced at the user's costs.
+  claim before report.recipe_text(recipe, costs) {
+    keeps_every_rule(recipe, request) and costs == request.costs
+  }
+
+  claim before report.comparison_text(shown) { planner.is_priced_at(shown.findings, request.costs) }
+
+  // The demonstration shows the true power of the user's base.
+  claim before report.demonstration_text(x, m, shown) {
+    x == base
+      and m == modulus
+      and shown.value()
+        == demonstration.residue(base.value(), request.exponent.value(), modulus.value())
+  }
+
+  plan = planner.plan(request, effort)
   power = demonstration.follow(plan.recipe, base, modulus)
   if big.pow_mod(base, request.exponent, modulus) != power {
     panic("the recipe disagrees with a direct modular power")

@@ -3,12 +3,13 @@ part proofs/report
 
 import big { Nat }
 import unicode
+import ./chain { cost_follows_counts, cost_of, multiplications_in, squarings_in }
 import ./costs { Costs, cost_text }
 import ./notation {
   assignment_at, read_assignment, read_return, read_slot, read_squaring, held_by_reader,
   reached_by_reader, spells, words_of,
 }
-import ./planner { Plan }
+import ./planner { Finding, Plan }
 import ./recipe { Recipe, Slot }
 import ./rules {
   Request, held, is_intact, keeps_to_slots, never_reads_overwritten, reached, slot_of,
@@ -102,30 +103,62 @@ pub fn request_text(request: Request) -> Text {
 pub fn comparison_text(plan: Plan) -> Text {
   var rows: List<List<Text>> = [["method", "squarings", "multiplications", "slots", "cost"]]
   for finding in plan.findings {
-    var row: List<Text> = [finding.method.title]
-    if finding.outcome is :found(best) {
-      counts = best.recipe.chain.counts()
-      row += ["{counts.squarings}", "{counts.multiplications}", "{best.score.slots}"]
-      row.push(cost_text(best.score.cost))
-    } else {
-      row += ["-", "-", "-", "-"]
-    }
-
-    if finding.method == plan.method { row.push("<- chosen") }
-    if finding.outcome is :rejected { row.push("<- broke a rule, which is a bug in powchain") }
-    rows.push(row)
+    rows.push(method_row(finding, finding.method == plan.method))
   }
 
   unicode.format_table(rows, [:left, :right, :right, :right, :right])
 }
 
+fn method_row(finding: Finding, is_chosen: Bool) -> List<Text> {
+  // The figures are those of the method's recipe, in the terms that the rules use.
+  claim if finding.outcome is :found(best) {
+    result.size >= 5
+      and parsed_int(result[1]) == squarings_in(best.recipe.chain.steps)
+      and parsed_int(result[2]) == multiplications_in(best.recipe.chain.steps)
+      and parsed_int(result[3]) == best.recipe.slot_count()
+      and result[4] == cost_text(cost_of(best.recipe.chain.steps, best.costs))
+  }
+
+  var row: List<Text> = [finding.method.title]
+  if finding.outcome is :found(best) {
+    counts = best.recipe.chain.counts()
+    row += ["{counts.squarings}", "{counts.multiplications}", "{best.score.slots}"]
+    row.push(cost_text(best.score.cost))
+  } else {
+    row += ["-", "-", "-", "-"]
+  }
+
+  if is_chosen { row.push("<- chosen") }
+  if finding.outcome is :rejected { row.push("<- broke a rule, which is a bug in powchain") }
+  row
+}
+
 pub fn recipe_text(recipe: Recipe, costs: Costs) -> Text {
+  claim result == heading_text(recipe, costs) + "\n" + steps_text(recipe) + "\n"
+
+  "{heading_text(recipe, costs)}\n{steps_text(recipe)}\n"
+}
+
+fn heading_text(recipe: Recipe, costs: Costs) -> Text {
+  // The figures are those of the recipe, in the terms that the rules use.
+  claim result
+    == "Recipe: "
+      + counted(squarings_in(recipe.chain.steps), "squaring")
+      + counted(multiplications_in(recipe.chain.steps), "multiplication")
+      + counted(recipe.slot_count(), "slot")
+      + "cost {cost_text(cost_of(recipe.chain.steps, costs))}"
+
+  proof cost_follows_counts(recipe.chain.steps, costs)
   counts = recipe.chain.counts()
   var text = "Recipe: {counts.squarings.with_noun("squaring", "squarings")}, "
   text.add("{counts.multiplications.with_noun("multiplication", "multiplications")}, ")
   text.add("{recipe.slot_count().with_noun("slot", "slots")}, ")
-  text.add("cost {cost_text(costs.of_counts(counts))}\n")
-  text + steps_text(recipe) + "\n"
+  text.add("cost {cost_text(costs.of_counts(counts))}")
+  text
+}
+
+spec fn counted(count: Int, noun: [u8]) -> [u8] {
+  decimal_with_commas(count) + " " + noun + if count == 1 { ", " } else { "s, " }
 }
 
 // Lists the steps, each with the exponent that it reaches.
