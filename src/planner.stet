@@ -174,6 +174,10 @@ fn plain_candidate(request: Request) -> Candidate {
   // Every request has a recipe that passes the check.
   claim keeps_every_rule(result.recipe, request)
   claim result.costs == request.costs
+  claim terminates
+
+  // A total could only overflow for an exponent with billions of bits.
+  claim never panics except [Chain.counts, Costs.of_counts]
 
   chain = square_and_multiply(request.exponent)
   proof cost_follows_counts(chain.steps, request.costs)

@@ -84,6 +84,9 @@ pub spec fn keeps_every_rule(recipe: Recipe, request: Request) -> Bool {
 pub fn Request.accepts(self, recipe: Recipe) -> Bool {
   claim result == keeps_every_rule(recipe, self)
 
+  // A cost could only overflow with billions of operations.
+  claim never panics except [total_cost, plain_cost]
+
   fits(recipe, @slot_limit)
     and has_sound_reads(recipe)
     and reads_every_entry(recipe.chain.steps)
