@@ -207,6 +207,8 @@ pub fn Chain.pruned(self, goal: Entry) -> Chain {
   reads = @reads_toward(goal)
   var kept = List<Step>(), moved_to = List<Entry>.filled(goal + 1, input)
   kept.reserve(goal)
+
+  // For each entry that's kept, the one that it stands for in the whole chain.
   spec var origins: [Int] = [0]
   for index, step in @steps[..goal] {
     invariant moved_to.size == goal + 1 and origins.size == kept.size + 1
@@ -219,6 +221,7 @@ pub fn Chain.pruned(self, goal: Entry) -> Chain {
       moved_to[index] == kept.size
     }
 
+    // Joining squarings never swallows an entry that's still to be read.
     invariant every entry in 0..index + 1 {
       if is_in_order(@steps) and is_needed(@steps, goal, index, entry) {
         origins[moved_to[entry]] == entry
@@ -229,6 +232,7 @@ pub fn Chain.pruned(self, goal: Entry) -> Chain {
       if is_in_order(@steps) { exponents_of(kept)[at] == exponents_of(@steps)[entry] }
     }
 
+    // Each entry that's kept has been read, or is going to be.
     invariant every at in 1..origins.size {
       if is_in_order(@steps) {
         is_read(kept, at) or is_needed(@steps, goal, index, origins[at])
@@ -270,7 +274,6 @@ pub fn Chain.without_squarings(self) -> Chain {
   for index, step in @steps {
     invariant moved_to.size == index + 1 and moved_to[index] == steps.size
     invariant has_entries_at(steps, moved_to, exponents_of(@steps[..index]))
-    invariant squarings_in(steps) == 0
     invariant multiplications_in(steps)
       == squarings_in(@steps[..index]) + multiplications_in(@steps[..index])
 

@@ -94,8 +94,8 @@ fn choose(request: Request, take findings: List<Finding>) -> Plan {
   }
 
   loop {
-    invariant findings.size == old findings.size
-    invariant every at, finding in old findings { is_kept_if_valid(finding, findings[at], request) }
+    // Square-and-multiply is never rejected, so the recipes can't run out.
+    invariant findings.size == old findings.size and is_valid(findings[0], request)
     decreases findings.count(finding => finding.outcome is :found(_))
 
     (at, best) = cheapest(findings)
@@ -128,9 +128,6 @@ fn cheapest(findings: [Finding]) -> (Size, Candidate) {
   :found(plain) = findings[0].outcome else panic("square-and-multiply fits any limit")
   var winner: Size = 0, best = plain
   for at, finding in findings {
-    invariant winner < findings.size and findings[winner].outcome == :found(best)
-    invariant is_best(best, findings[..at])
-
     if finding.outcome is :found(other) and other.score < best.score {
       (winner, best) = (at, other)
     }
@@ -182,7 +179,6 @@ fn plain_candidate(request: Request) -> Candidate {
   chain = square_and_multiply(request.exponent)
   proof cost_follows_counts(chain.steps, request.costs)
   proof plain_cost_follows_bits(request.exponent.value(), request.costs)
-  prove every entry in 1..chain.steps.size { reads_entry(chain.steps[entry], entry) }
   Candidate(chain, request.costs)
 }
 

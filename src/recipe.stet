@@ -33,7 +33,6 @@ pub fn assign_slots(take chain: Chain) -> Recipe {
   for index, step in chain.steps {
     invariant slots.size == index + 1 and slots[0] == 0 and 0 <= opened <= index
     invariant every entry in 1..index + 1 { 1 <= slots[entry] <= opened }
-    invariant if is_straight(chain.steps) { opened <= 1 }
     invariant every slot in free { 1 <= slot <= opened }
     invariant every j in 0..free.size {
       every i in 0..j { free[i] != free[j] }

@@ -21,7 +21,6 @@ fn slot_name(slot: Slot) -> Text {
   claim read_slot(result) == slot
   claim is_word(result) and not result.bytes.has('^')
 
-  proof int_reads_back(slot, 0)
   if slot == 0 { "x" } else { "t{slot}" }
 }
 
@@ -29,7 +28,6 @@ fn squaring_text(source: Slot, times: Size) -> Text {
   claim read_squaring(result) is some((slot, count)) and slot == source and count == times
   claim is_word(result)
 
-  proof int_reads_back(times, 0)
   power = if times == 1 { "2" } else { "(2^{times})" }
   "{slot_name(source)}^{power}"
 }

@@ -1,5 +1,5 @@
 // What every recipe has to satisfy, and the check that decides it. The searches only propose
-// recipes, so they're free to be clever: nothing is printed unless it passes here.
+// recipes, so they're free to be clever: no recipe is printed unless it passes here.
 import big { Nat }
 import ./chain { Entry, Step, cost_of, has_no_unused_step, is_read, ones_in }
 import ./costs { Costs }

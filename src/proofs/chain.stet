@@ -68,6 +68,4 @@ proof fn one_more_bit(n: Int, bit: Int) {
   require n >= 0, bit >= 0
   claim bits_from(n, bit) == 2 * bits_from(n, bit + 1) + bits_from(n, bit) % 2
   claim ones_in(bits_from(n, bit)) == ones_in(bits_from(n, bit + 1)) + bits_from(n, bit) % 2
-
-  big.division_by_product(n, big.power(2, bit), 2)
 }

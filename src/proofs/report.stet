@@ -5,8 +5,6 @@ spec fn is_word(text: [u8]) -> Bool { text.size > 0 and not text.has(' ') and no
 
 proof fn space_parts_words(left: [u8], right: [u8]) {
   claim words_of(left + " " + right) == words_of(left) + words_of(right)
-
-  parts_join(left, ' ', right)
 }
 
 proof fn joined_words_read_back(words: [[u8]]) {
@@ -17,7 +15,6 @@ proof fn joined_words_read_back(words: [[u8]]) {
   if words.last() is some(last) {
     joined_words_read_back(words[..words.size - 1])
     space_parts_words(words[..words.size - 1].join(" "), last)
-    parts_one(last, ' ')
   }
 }
 
@@ -28,7 +25,6 @@ proof fn padding_adds_no_word(text: [u8], spaces: Int) {
   if spaces > 0 {
     padding_adds_no_word(text, spaces - 1)
     space_parts_words(text + repeated_byte(' ', spaces - 1), "")
-    prove text + repeated_byte(' ', spaces) == text + repeated_byte(' ', spaces - 1) + " " + ""
   }
 }
 
@@ -36,10 +32,7 @@ proof fn comment_adds_its_words(code: [u8], comment: [u8]) {
   claim words_of("  " + code + " # " + comment) == words_of(code) + ["#"] + words_of(comment)
 
   parts_one("#", ' ')
-  parts_one("", ' ')
-  space_parts_words("", code)
   space_parts_words("", " " + code)
-  space_parts_words("  " + code, "#")
   space_parts_words("  " + code + " #", comment)
 }
 
@@ -49,7 +42,6 @@ proof fn joined_lines_read_back(lines: [[u8]]) {
   claim lines.join("\n").parts('\n') == lines
 
   (earlier, last) = (lines[..lines.size - 1], lines[lines.size - 1])
-  parts_join(earlier.join("\n"), '\n', last)
   if earlier.size > 0 { joined_lines_read_back(earlier) }
 }
 
