@@ -1,8 +1,6 @@
 // Tries each method on a request, and picks the cheapest recipe.
 import ./candidate { Candidate }
-import ./chain {
-  Chain, cost_follows_counts, cost_of, has_no_unused_step, reads_entry, square_and_multiply,
-}
+import ./chain { Chain, cost_follows_counts, cost_of, has_no_unused_step, square_and_multiply }
 import ./costs { Costs }
 import ./fractions
 import ./recipe { Recipe }

@@ -6,8 +6,8 @@ import unicode
 import ./chain { cost_follows_counts, cost_of, multiplications_in, squarings_in }
 import ./costs { Costs, cost_text }
 import ./notation {
-  assignment_at, read_assignment, read_return, read_slot, read_squaring, held_by_reader,
-  reached_by_reader, spells, words_of,
+  assignment_at, held_by_reader, reached_by_reader, read_assignment, read_return, read_slot,
+  read_squaring, spells, words_of,
 }
 import ./planner { Finding, Plan }
 import ./recipe { Recipe, Slot }

@@ -56,8 +56,8 @@ def read_table(table):
     header, *rows = [re.split(r"  +", line) for line in table.split("\n")]
     assert header == ["method", *Totals._fields], table
     assert [row[0] for row in rows] == METHODS, table
-    [(chosen, mark)] = [(row[0], row[5:]) for row in rows if row[5:]]
-    assert mark == ["<- chosen"], table
+    assert [mark for row in rows for mark in row[5:]] == ["<- chosen"], table
+    [chosen] = [row[0] for row in rows if row[5:]]
     return {row[0]: Totals(*map(Fraction, row[1:5])) for row in rows if row[1:] != ["-"] * 4}, chosen
 
 

@@ -31,6 +31,7 @@ same_on_any_cores '0xa7 * (2^256 - 1) / 255' --effort 3 --slots 3
 for method in 'sliding windows' 'runs of ones' 'continued fractions' 'tuned'; do
   grep -q "^$method.*<- chosen" reports
 done
+if grep 'broke a rule' reports; then exit 1; fi
 
 # Output that can't be written isn't a success.
 code=0
