@@ -62,6 +62,19 @@ test "runs of ones beat windows on an exponent that's mostly ones" {
   expect length_by(:runs, "0x5555_5555", 8) is none
 }
 
+test "a run of ones is used even if slots and effort are scarce" {
+  // The run of 250 takes 12 multiplications, and the three ones below it take one each.
+  expect length_by(:runs, "2^255 - 21", 2) == 254 + 12 + 3
+}
+
+test "a run that isn't on top fits in two slots too" {
+  costs = Costs { square: 0, multiply: 1 }
+  request = Request { exponent: formula.parse("2^300 + 2^255 - 1"), costs, slot_limit: 2 }
+
+  // The run of 255 takes 14 multiplications, and the top bit takes one.
+  expect plan(request, 0).recipe.chain.counts().multiplications == 14 + 1
+}
+
 fn counts_at(exponent: Int, square: Int, multiply: Int) -> Counts {
   request = Request { exponent: nat(exponent), costs: Costs { square, multiply }, slot_limit: 8 }
   plan(request, 0).recipe.chain.counts()
