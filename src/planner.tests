@@ -31,6 +31,36 @@ test "the rules hold for any request" (shape: Shape, costs: Costs, slot_limit: F
   expect_rules_hold(Request { exponent: exponent_with(shape), costs, slot_limit })
 }
 
+// The textbook way to use a run of ones is to build it by doubling its length, and to multiply by x
+// for each of the other ones. That takes two slots.
+fn cost_with_run(request: Request, length: Size, is_on_top: Bool) -> Int {
+  to_build = length.bit_width() + u64(length).count_ones() - 2
+  request.costs.of_counts(Counts {
+    squarings: request.exponent.bit_length() - 1 + if is_on_top { 0 } else { length - 1 },
+    multiplications: to_build + request.exponent.count_ones() - length,
+  })
+}
+
+test "no method drops out or misses a long run, if there are slots for it" (
+  shape: Shape,
+  costs: Costs,
+) {
+  request = Request { exponent: exponent_with(shape), costs, slot_limit: each(2, 3) }
+  outcomes = plan(request, 0).findings.map(finding => finding.outcome)
+  expect outcomes[Int(Method.windows)] is :found(_) and outcomes[Int(Method.tuned)] is :found(_)
+  if request.slot_limit >= 3 and request.exponent != nat(1) {
+    expect outcomes[Int(Method.fractions)] is :found(_)
+  }
+
+  lengths = Bits(request.exponent).run_lengths()
+  for at, length in lengths {
+    if length >= 4 and (at == 0 or length == lengths.max()) {
+      expect outcomes[Int(Method.runs)] is :found(best)
+        and best.score.cost <= cost_with_run(request, length, at == 0)
+    }
+  }
+}
+
 test "the rules hold for every short exponent" {
   slot_limit = each(1, 2, 3, Int.max_value())
   for n in 1..=130 {
