@@ -33,13 +33,28 @@ pub fn window_tables(bits: Bits, slot_limit: SlotLimit) -> List<Table> {
 }
 
 // Returns tables that pair some of the exponent's runs of ones with some windows. If there are more
-// pairs than `most`, it returns a sample.
+// pairs than `most`, it takes a sample. All of those may need too many slots, so it adds some lean
+// tables too.
 pub fn run_tables(bits: Bits, windows: [Table], most: Size) -> List<Table> {
   sequences = run_sequences(bits)
   pairs = List.filled_by(sequences.size * windows.size, pair => pair)
   var rng = random.new(0)
-  rng.sample(pairs, min(most, pairs.size)).map(pair => {
+  sampled = rng.sample(pairs, min(most, pairs.size)).map(pair => {
     Table { ..windows[pair % windows.size], runs: sequences[pair / windows.size] }
+  })
+
+  sampled + lean_run_tables(bits)
+}
+
+// Returns a table for each notable run by itself, built by doubling. Each fits in two slots.
+fn lean_run_tables(bits: Bits) -> List<Table> {
+  top_length = bits.run_lengths()[0]
+  notable_lengths(bits).map(length => {
+    // If another run is on top, the total may start from x, and x^2 would wait in a third slot.
+    var table = Table { shares_squarings: length == top_length }
+    table.runs.add(length, true)
+    table.runs.complete()
+    table
   })
 }
 

@@ -11,6 +11,7 @@ pub data Table {
   windows: Sequence = Sequence(),
   runs: Sequence = Sequence(),
   is_lazy: Bool = false,  // compute each member when it's first needed, which may save slots
+  shares_squarings: Bool = true,  // keep a squared value in its slot, so as not to square it again
 }
 
 // Returns the table 1, 3, 5 and so on, with this many digits apart from 1.
@@ -38,7 +39,7 @@ fn Builder.new(table: Table) -> Builder {
   Builder { table, chain: Chain {}, windows, runs, squared_into: [] }
 }
 
-// Squares an entry this many times, and carries on from any of those squarings that are done.
+// Squares an entry this many times, and carries on from any of those squarings that were kept.
 fn Builder.square(edit self, entry: Entry, times: Size) -> Entry {
   if times == 0 { return entry }
 
@@ -50,7 +51,7 @@ fn Builder.square(edit self, entry: Entry, times: Size) -> Entry {
   }
 
   squared = @chain.square(entry, times)
-  @squared_into[entry] = squared
+  if @table.shares_squarings { @squared_into[entry] = squared }
   squared
 }
 

@@ -139,3 +139,4 @@ for _ in range(150):
 checked_cost(rng.getrandbits(65536), slots=1000)
 checked_cost(rng.getrandbits(262144))
 assert checked_cost(2**1048576 - 3, slots=100000) < 1048576 + 40
+assert checked_cost(2**1000003 - 21, slots=2) < 1000003 + 40
