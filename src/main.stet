@@ -57,6 +57,13 @@ fn run(options: Options) -> Text fails BadInput {
       and asked.costs.multiply == options.multiply.units
   }
 
+  // Each number is the one that was read for it.
+  claim before answer(asked, _, x, m) {
+    read_exponent returned asked.exponent
+      and read_number(text: options.base) returned x
+      and read_positive(text: options.modulus) returned m
+  }
+
   base = read_number("base", options.base)
   modulus = read_positive("modulus", options.modulus)
   request = Request {

@@ -35,6 +35,8 @@ fn squaring_text(source: Slot, times: Size) -> Text {
 fn step_line(recipe: Recipe, index: Size, exponent: Nat) -> Text {
   // The comment is about the exponent that this step really reaches.
   proved require exponent.value() == held(recipe, index + 1, slot_of(recipe, index + 1))
+  claim result.ends_with(" # " + brief(exponent))
+
   claim read_assignment(result) == assignment_at(recipe, index)
   claim not result.bytes.has('\n')
 
