@@ -20,7 +20,8 @@
 ## Other rules
 - An exponent of 0 is refused, since no addition chain reaches it. An exponent of 1 has no steps.
 - A number that's written out may have any length. In a formula, `a^b` is refused if `b` times the
-  position of `a`'s top bit (at least 1) is over 2^24, and nesting is refused past 500 levels.
+  position of `a`'s top bit (at least 1) is over 2^24, and so are parentheses and powers that are
+  nested 500 deep or more.
 - A formula's division has to be exact. Its parts may be negative, but its value may not.
 - Of two recipes with the same cost, the one with fewer slots wins, and then the one with fewer
   multiplications.

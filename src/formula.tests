@@ -34,6 +34,12 @@ test "an unfinished or overlong formula is refused" {
   expect outcome(each("(", "1^").repeat(10_000)).ends_with("it's nested too deeply")
 }
 
+test "nesting is refused from 500 levels up" {
+  (opening, closing) = each(("(", ")"), ("1^", ""))
+  expect outcome("{opening.repeat(499)}1{closing.repeat(499)}") == "1"
+  expect outcome("{opening.repeat(500)}1{closing.repeat(500)}").ends_with("it's nested too deeply")
+}
+
 test "a number reads back from each radix" (shape: Shape) {
   n = exponent_with(shape)
   expect parse(n.decimal()) == n

@@ -38,3 +38,8 @@ code=0
 "$PROGRAM" 11 --effort 0 > /dev/full 2> err || code=$?
 test "$code" = 3
 grep -q 'the output is incomplete' err
+
+# A reader that stops early ends it quietly. This report is far more than a pipe holds.
+{ "$PROGRAM" 3^41000 --effort 0 --slots 1 2> err || echo $? > code; } | head -n 1 > /dev/null
+test "$(cat code)" = 141
+test ! -s err
