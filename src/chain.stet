@@ -80,6 +80,13 @@ pub spec fn is_straight(steps: [Step]) -> Bool {
   }
 }
 
+// Each step is a single operation.
+pub spec fn is_unrolled(steps: [Step]) -> Bool {
+  every step in steps {
+    if step is :square(_, times) { times == 1 }
+  }
+}
+
 pub spec fn ones_in(n: Int) -> Int {
   if n <= 0 { 0 } else { ones_in(n / 2) + n % 2 }
 }
@@ -270,12 +277,25 @@ pub fn Chain.without_squarings(self) -> Chain {
   claim squarings_in(result.steps) == 0
   claim multiplications_in(result.steps) == squarings_in(@steps) + multiplications_in(@steps)
 
+  @unrolled(avoids_squaring: true)
+}
+
+// Returns the same chain with each squaring as a step of its own. If it avoids squaring, that step
+// multiplies a value by itself.
+pub fn Chain.unrolled(self, avoids_squaring: Bool = false) -> Chain {
+  claim result_of(result.steps) == result_of(@steps)
+  claim is_unrolled(result.steps)
+  claim result.steps.size == squarings_in(@steps) + multiplications_in(@steps)
+  claim squarings_in(result.steps) == if avoids_squaring { 0 } else { squarings_in(@steps) }
+  claim multiplications_in(result.steps) == result.steps.size - squarings_in(result.steps)
+  claim if is_straight(@steps) and not avoids_squaring { is_straight(result.steps) }
+
   var steps = List<Step>(), moved_to: List<Entry> = [input]
   for index, step in @steps {
     invariant moved_to.size == index + 1 and moved_to[index] == steps.size
     invariant has_entries_at(steps, moved_to, exponents_of(@steps[..index]))
-    invariant multiplications_in(steps)
-      == squarings_in(@steps[..index]) + multiplications_in(@steps[..index])
+    invariant steps.size == squarings_in(@steps[..index]) + multiplications_in(@steps[..index])
+    invariant squarings_in(steps) == if avoids_squaring { 0 } else { squarings_in(@steps[..index]) }
 
     match step {
       :multiply(left, right) => steps.push(:multiply(moved_to[left], moved_to[right]))
@@ -286,12 +306,13 @@ pub fn Chain.without_squarings(self) -> Chain {
             and result_of(steps) == exponents_of(@steps[..index])[entry] * big.power(2, done)
         }
 
-        invariant squarings_in(steps) == 0
-        invariant multiplications_in(steps)
+        invariant squarings_in(steps)
+          == if avoids_squaring { 0 } else { squarings_in(@steps[..index]) + done }
+        invariant steps.size
           == squarings_in(@steps[..index]) + multiplications_in(@steps[..index]) + done
 
         source = if done == 0 { moved_to[entry] } else { steps.size }
-        steps.push(:multiply(source, source))
+        steps.push(if avoids_squaring { :multiply(source, source) } else { :square(source, 1) })
       }
     }
 

@@ -38,3 +38,11 @@ test "squarings can be written as multiplications" (draws: List<Draw>) {
   expect rewritten.counts()
     == Counts { multiplications: chain.counts().squarings + chain.counts().multiplications }
 }
+
+test "each squaring can be a step of its own" (draws: List<Draw>) {
+  chain = chain_from(draws)
+  unrolled = chain.unrolled()
+  expect exponent_reached(unrolled) == exponent_reached(chain)
+  expect unrolled.counts() == chain.counts()
+  expect unrolled.steps.size == chain.counts().squarings + chain.counts().multiplications
+}
