@@ -7,7 +7,7 @@ const unit_costs = Costs { square: 1, multiply: 1 }
 
 // States each rule afresh for every method's recipe, including those that lose.
 fn expect_rules_hold(request: Request) {
-  Request { exponent, costs, slot_limit } = request
+  Request { exponent, costs, slot_limit, is_apart: _ } = request
   plain = (exponent.bit_length() - 1) * costs.square + (exponent.count_ones() - 1) * costs.multiply
   found = plan(request, 0)
   cost = costs.of_counts(found.recipe.chain.counts())

@@ -8,7 +8,12 @@ import ./recipe { Recipe, Slot }
 pub type SlotLimit = Int where it >= 1
 
 // What the user asked for.
-pub data Request { exponent: Nat, costs: Costs, slot_limit: SlotLimit }
+pub data Request {
+  exponent: Nat,
+  costs: Costs,
+  slot_limit: SlotLimit,
+  is_apart: Bool = false,  // the user's routines can't work in place
+}
 
 // x is in slot 0, and every step writes to a slot from 1 up to the limit.
 pub spec fn keeps_to_slots(recipe: Recipe, limit: Int) -> Bool {
@@ -29,6 +34,17 @@ pub spec fn never_reads_overwritten(recipe: Recipe) -> Bool {
       :square(entry, _) => is_intact(recipe.slots, entry, done)
       :multiply(left, right) =>
         is_intact(recipe.slots, left, done) and is_intact(recipe.slots, right, done)
+    }
+  }
+}
+
+// No step writes a slot that it reads. One that squared twice would have to, so none does.
+pub spec fn keeps_apart(recipe: Recipe) -> Bool {
+  every done, step in recipe.chain.steps {
+    target = slot_of(recipe, done + 1)
+    match step {
+      :square(entry, times) => times == 1 and slot_of(recipe, entry) != target
+      :multiply(left, right) => slot_of(recipe, left) != target and slot_of(recipe, right) != target
     }
   }
 }
@@ -75,6 +91,7 @@ pub proof fn plain_cost_follows_bits(n: Int, costs: Costs) {
 pub spec fn keeps_every_rule(recipe: Recipe, request: Request) -> Bool {
   keeps_to_slots(recipe, request.slot_limit)
     and never_reads_overwritten(recipe)
+    and (not request.is_apart or keeps_apart(recipe))
     and has_no_unused_step(recipe.chain.steps)
     and reached(recipe) == request.exponent.value()
     and cost_of(recipe.chain.steps, request.costs)
@@ -89,6 +106,7 @@ pub fn Request.accepts(self, recipe: Recipe) -> Bool {
 
   fits(recipe, @slot_limit)
     and has_sound_reads(recipe)
+    and (not @is_apart or has_no_overlap(recipe))
     and reads_every_entry(recipe.chain.steps)
     and final_exponent(recipe).compare(@exponent) == 0
     and total_cost(recipe.chain.steps, @costs) <= plain_cost(@exponent, @costs)
@@ -121,6 +139,19 @@ fn has_sound_reads(recipe: Recipe) -> Bool {
     if left > done or occupants.get(slots[left]) != left { return false }
     if right > done or occupants.get(slots[right]) != right { return false }
     occupants[slots[done + 1]] = done + 1
+  }
+
+  true
+}
+
+fn has_no_overlap(recipe: Recipe) -> Bool {
+  claim result == keeps_apart(recipe)
+
+  slots = recipe.slots
+  for done, step in recipe.chain.steps {
+    (left, right) = step.operands()
+    if slots[left] == slots[done + 1] or slots[right] == slots[done + 1] { return false }
+    if step is :square(_, times) and times > 1 { return false }
   }
 
   true

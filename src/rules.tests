@@ -12,8 +12,9 @@ fn accepts(
   slots: [Slot],
   slot_limit: SlotLimit = 2,
   costs: Costs = unit_costs,
+  is_apart: Bool = false,
 ) -> Bool {
-  request = Request { exponent: nat(exponent), costs, slot_limit }
+  request = Request { exponent: nat(exponent), costs, slot_limit, is_apart }
   request.accepts(Recipe { chain: Chain { steps }, slots })
 }
 
@@ -54,4 +55,14 @@ test "a recipe that's dearer than square-and-multiply is rejected" {
   steps: List<Step> = [:square(0, 1), :multiply(1, 0), :multiply(2, 0)]
   expect not accepts(4, steps, [0, 1, 1, 1])
   expect accepts(4, steps, [0, 1, 1, 1], costs: Costs { square: 2, multiply: 1 })
+}
+
+test "a step that writes a slot that it reads is rejected, if they're to be apart" {
+  steps: List<Step> = [:square(0, 1), each(Step.multiply(1, 0), Step.multiply(0, 1))]
+  expect accepts(3, steps, [0, 1, 2], is_apart: true)
+  expect not accepts(3, steps, [0, 1, 1], is_apart: true)
+
+  expect accepts(4, [:square(0, 1), :multiply(1, 1)], [0, 1, 2], is_apart: true)
+  expect not accepts(4, [:square(0, 1), :square(1, 1)], [0, 1, 1], is_apart: true)
+  expect not accepts(4, [:square(0, 2)], [0, 1], is_apart: true)
 }
