@@ -284,7 +284,7 @@ pub fn Chain.without_squarings(self) -> Chain {
 // multiplies a value by itself.
 pub fn Chain.unrolled(self, avoids_squaring: Bool = false) -> Chain {
   claim result_of(result.steps) == result_of(@steps)
-  claim is_unrolled(result.steps)
+  claim is_unrolled(result.steps) and is_in_order(result.steps)
   claim result.steps.size == squarings_in(@steps) + multiplications_in(@steps)
   claim squarings_in(result.steps) == if avoids_squaring { 0 } else { squarings_in(@steps) }
   claim multiplications_in(result.steps) == result.steps.size - squarings_in(result.steps)

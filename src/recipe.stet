@@ -1,6 +1,8 @@
 // A recipe is a chain whose entries have been given slots to live in.
-import ./chain { Chain, exponents_of, is_straight, reads_entry, result_of }
-import ./rules { held, is_intact, keeps_to_slots, never_reads_overwritten, reached }
+import ./chain {
+  Chain, exponents_of, is_in_order, is_straight, is_unrolled, reads_entry, result_of,
+}
+import ./rules { held, is_intact, keeps_apart, keeps_to_slots, never_reads_overwritten, reached }
 
 // Slot 0 holds x, which is never written. The temporary slots are numbered from 1.
 pub type Slot = Size
@@ -67,6 +69,36 @@ pub fn assign_slots(take chain: Chain) -> Recipe {
       opened += 1
       slots.push(opened)
     }
+  }
+
+  Recipe { chain, slots }
+}
+
+// For routines that can't work in place. Each step writes the lowest slot whose value neither it
+// nor a later step needs. If every entry is used, that takes at most one slot more than in place.
+pub fn assign_slots_apart(take chain: Chain) -> Recipe {
+  proved require is_unrolled(chain.steps), is_in_order(chain.steps)
+  claim result.chain == old chain
+  claim keeps_apart(result)
+  claim keeps_to_slots(result, result.slot_count())
+  claim result.slot_count() <= result.chain.steps.size
+  claim if is_straight(result.chain.steps) { result.slot_count() <= 2 }
+  claim never_reads_overwritten(result)
+  claim reached(result) == result_of(result.chain.steps) by {
+    intact_slots_hold_their_entries(result, result.chain.steps.size)
+  }
+
+  last_reader = last_readers(chain)
+
+  // For each slot, the last step that reads its value. x stays to the end.
+  var needed_until: List<Size> = [chain.steps.size]
+  var slots: List<Slot> = [0]
+  slots.reserve(chain.steps.size)
+  for index in 0..chain.steps.size {
+    slot = needed_until.find_where(last => last < index) else needed_until.size
+    needed_until.grow_to(slot + 1, 0)
+    needed_until[slot] = last_reader[index + 1]
+    slots.push(slot)
   }
 
   Recipe { chain, slots }
