@@ -1,7 +1,7 @@
 // How the searches compare their recipes.
 import ./chain { Chain, cost_follows_counts, cost_of, multiplications_in }
 import ./costs { Costs }
-import ./recipe { Recipe, assign_slots }
+import ./recipe { Recipe, assign_slots, assign_slots_apart }
 
 // Lower is better, and each field settles the ties of those before it.
 pub data Score { cost: Int, slots: Size, multiplications: Int }
@@ -18,12 +18,18 @@ pub type Candidate {
   claim @score.slots == @recipe.slot_count()
   claim @score.multiplications == multiplications_in(@recipe.chain.steps)
 
-pub fn Candidate.new(take chain: Chain, costs: Costs) -> Candidate {
-  claim result.recipe == assign_slots(old chain) and result.costs == costs
+pub fn Candidate.new(take chain: Chain, costs: Costs, is_apart: Bool = false) -> Candidate {
+  claim if is_apart {
+    result.recipe == assign_slots_apart((old chain).unrolled())
+  } else {
+    result.recipe == assign_slots(old chain)
+  }
 
-  proof cost_follows_counts(chain.steps, costs)
+  claim result.costs == costs
+
   counts = chain.counts()
-  recipe = assign_slots(chain)
+  recipe = if is_apart { assign_slots_apart(chain.unrolled()) } else { assign_slots(chain) }
+  proof cost_follows_counts(recipe.chain.steps, costs)
   score = Score {
     cost: costs.of_counts(counts),
     slots: recipe.slot_count(),

@@ -21,6 +21,7 @@ data Options {
   effort: planner.Effort = 100,  // how long to search; 100 takes about a second
   base: Text = "3",              // the x to demonstrate the recipe on
   modulus: Text = "2^521 - 1",   // the demonstration's modulus
+  apart: Bool = false,           // plan for routines that can't write over their own input
 }
 
 Options is cli.Cli {
@@ -50,9 +51,10 @@ fn read_exponent(options: Options) -> Nat {
 }
 
 fn run(options: Options) -> Text fails BadInput {
-  // The request has the user's own limit and costs.
+  // The request has the user's own limits and costs.
   claim before answer(asked, _, _, _) {
     asked.slot_limit == options.slots
+      and asked.is_apart == options.apart
       and asked.costs.square == options.square.units
       and asked.costs.multiply == options.multiply.units
   }
@@ -70,12 +72,19 @@ fn run(options: Options) -> Text fails BadInput {
     exponent: read_exponent(options),
     costs: Costs { square: options.square.units, multiply: options.multiply.units },
     slot_limit: options.slots,
+    is_apart: options.apart,
+  }
+
+  if not request.has_enough_slots() {
+    fail BadInput { message: "with --apart, an exponent over 2 needs at least 2 slots" }
   }
 
   answer(request, options.effort, base, modulus)
 }
 
 fn answer(request: Request, effort: planner.Effort, base: Nat, modulus: Nat) -> Text {
+  proved require request.has_enough_slots()
+
   // The recipe that's printed keeps every rule, and is priced at the user's costs.
   claim before report.recipe_text(recipe, costs) {
     keeps_every_rule(recipe, request) and costs == request.costs

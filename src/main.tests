@@ -83,3 +83,47 @@ test "the whole report" with scenarios {
       """
   })
 }
+
+test "the whole report, with the steps apart" with scenarios {
+  with_tool(() => {
+    expect run_quickly("5 --apart --modulus 1000").stdout == """
+      Exponent: 5
+      Costs: 1 to square, 1 to multiply
+      Slot limit: 8
+
+      method                  squarings  multiplications  slots  cost
+      square-and-multiply             2                1      2     3  <- chosen
+      sliding windows                 2                1      2     3
+      runs of ones                    -                -      -     -
+      continued fractions             2                1      2     3
+      tuned windows and runs          2                1      2     3
+
+      Recipe: 2 squarings, 1 multiplication, 2 slots, cost 3
+        t1 = x^2                 # 2
+        t2 = t1^2                # 4
+        t1 = t2 * x              # 5
+        return t1
+
+      Demonstration, which agrees with a direct modular power:
+        x       = 3
+        modulus = 1000
+        result  = 243
+
+      """
+  })
+}
+
+test "apart, one slot is refused for any exponent over 2" with scenarios {
+  with_tool(() => {
+    for exponent in [1, 2] {
+      expect run_quickly("{exponent} --apart --slots 1").exit_code == 0
+    }
+
+    for exponent in ["3", "4", "2^64+1"] {
+      expect run_quickly("{exponent} --apart --slots 1") == CommandResult {
+        exit_code: 2,
+        stderr: "powchain: with --apart, an exponent over 2 needs at least 2 slots\n",
+      }
+    }
+  })
+}

@@ -90,3 +90,18 @@ pub fn uses_every_step(chain: Chain) -> Bool {
 
   unread.is_empty()
 }
+
+// Returns true if any one squaring or multiplication writes a slot that it reads.
+pub fn works_in_place(recipe: Recipe) -> Bool {
+  for index, step in recipe.chain.steps {
+    target = recipe.slots[index + 1]
+    sources: List<Size> = match step {
+      :square(entry, times) => List.filled(times - 1, target) + [recipe.slots[entry]]
+      :multiply(left, right) => [recipe.slots[left], recipe.slots[right]]
+    }
+
+    if sources.has(target) { return true }
+  }
+
+  false
+}

@@ -5,8 +5,8 @@ import ./costs { Costs }
 import ./fractions
 import ./recipe { Recipe }
 import ./rules {
-  Request, keeps_every_rule, keeps_to_slots, never_reads_overwritten, plain_cost_follows_bits,
-  plain_cost_of, reached,
+  Request, keeps_apart, keeps_every_rule, keeps_to_slots, never_reads_overwritten,
+  plain_cost_follows_bits, plain_cost_of, reached,
 }
 import ./seeds
 import ./tables { Table }
@@ -39,10 +39,12 @@ fn trials(effort: Effort, work_each: Int) -> Size { 4 + effort * 5_000_000 / wor
 
 pub fn plan(request: Request, effort: Effort) -> Plan {
   require not request.exponent.is_zero()
+  proved require request.has_enough_slots()
 
   claim reached(result.recipe) == request.exponent.value()
   claim never_reads_overwritten(result.recipe)
   claim keeps_to_slots(result.recipe, request.slot_limit)
+  claim if request.is_apart { keeps_apart(result.recipe) }
   claim has_no_unused_step(result.recipe.chain.steps)
   claim cost_of(result.recipe.chain.steps, request.costs)
     <= plain_cost_of(request.exponent.value(), request.costs)
@@ -135,6 +137,7 @@ fn cheapest(findings: [Finding]) -> (Size, Candidate) {
 }
 
 fn find_each(request: Request, effort: Effort) -> List<Finding> {
+  proved require request.has_enough_slots()
   claim is_priced_at(result, request.costs)
   claim result.size > 0 and is_valid(result[0], request)
 
@@ -145,15 +148,22 @@ fn find_each(request: Request, effort: Effort) -> List<Finding> {
 
   // A value can be multiplied by itself, so a squaring never has to cost more than that.
   avoids_squaring = costs.square > costs.multiply
+
+  // The searches plan in place. Keeping a chain's steps apart takes exactly one slot more, unless
+  // it has at most one operation, as it does if there's just one slot.
   capped = Request {
-    ..request,
+    exponent: request.exponent,
     costs: Costs { ..costs, square: min(costs.square, costs.multiply) },
+    slot_limit: request.slot_limit
+      - if request.is_apart and request.slot_limit > 1 { 1 } else { 0 },
   }
 
   for (method, found) in search(capped, effort) {
     outcome: Outcome = match found {
-      some(chain) =>
-        :found(Candidate(if avoids_squaring { chain.without_squarings() } else { chain }, costs))
+      some(chain) => {
+        cheaper = if avoids_squaring { chain.without_squarings() } else { chain }
+        :found(Candidate(cheaper, costs, request.is_apart))
+      }
       none => :nothing
     }
 
@@ -165,8 +175,9 @@ fn find_each(request: Request, effort: Effort) -> List<Finding> {
 
 fn plain_candidate(request: Request) -> Candidate {
   require not request.exponent.is_zero()
+  proved require request.has_enough_slots()
 
-  // Every request has a recipe that passes the check.
+  // Every such request has a recipe that passes the check.
   claim keeps_every_rule(result.recipe, request)
   claim result.costs == request.costs
   claim terminates
@@ -177,7 +188,7 @@ fn plain_candidate(request: Request) -> Candidate {
   chain = square_and_multiply(request.exponent)
   proof cost_follows_counts(chain.steps, request.costs)
   proof plain_cost_follows_bits(request.exponent.value(), request.costs)
-  Candidate(chain, request.costs)
+  Candidate(chain, request.costs, request.is_apart)
 }
 
 fn search(request: Request, effort: Effort) -> List<(Method, Chain?)> {

@@ -1,13 +1,13 @@
 import ./chain { Step }
 import ./costs { Counts }
 import ./formula
-import ./model { Shape, exponent_in_slots, exponent_with, nat, uses_every_step }
+import ./model { Shape, exponent_in_slots, exponent_with, nat, uses_every_step, works_in_place }
 
 const unit_costs = Costs { square: 1, multiply: 1 }
 
 // States each rule afresh for every method's recipe, including those that lose.
 fn expect_rules_hold(request: Request) {
-  Request { exponent, costs, slot_limit, is_apart: _ } = request
+  Request { exponent, costs, slot_limit, is_apart } = request
   plain = (exponent.bit_length() - 1) * costs.square + (exponent.count_ones() - 1) * costs.multiply
   found = plan(request, 0)
   cost = costs.of_counts(found.recipe.chain.counts())
@@ -22,6 +22,7 @@ fn expect_rules_hold(request: Request) {
     expect best.recipe.slots[1..].all(slot => 1 <= slot <= slot_limit)
     expect uses_every_step(best.recipe.chain)
     expect cost <= best.score.cost
+    if is_apart { expect not works_in_place(best.recipe) }
   }
 }
 
@@ -29,6 +30,29 @@ type FewSlots = Size where 1 <= it <= 12
 
 test "the rules hold for any request" (shape: Shape, costs: Costs, slot_limit: FewSlots) {
   expect_rules_hold(Request { exponent: exponent_with(shape), costs, slot_limit })
+}
+
+test "apart, the rules hold, and each method does as well as it does with one slot fewer" (
+  shape: Shape,
+  costs: Costs,
+  fewer: FewSlots,
+) {
+  in_place = Request { exponent: exponent_with(shape), costs, slot_limit: fewer }
+  apart = Request { ..in_place, slot_limit: fewer + 1, is_apart: true }
+  expect_rules_hold(apart)
+
+  (expected, found) = (plan(in_place, 0), plan(apart, 0))
+  expect found.method == expected.method
+  expect found.findings.map(counts_of) == expected.findings.map(counts_of)
+}
+
+fn counts_of(finding: Finding) -> Counts? {
+  if finding.outcome is :found(best) { best.recipe.chain.counts() } else { none }
+}
+
+test "apart, one slot is enough for the exponents 1 and 2" {
+  costs = Costs { square: each(0, 1, 2), multiply: 1 }
+  expect_rules_hold(Request { exponent: nat(each(1, 2)), costs, slot_limit: 1, is_apart: true })
 }
 
 // The textbook way to use a run of ones is to build it by doubling its length, and to multiply by x
@@ -65,6 +89,13 @@ test "the rules hold for every short exponent" {
   slot_limit = each(1, 2, 3, Int.max_value())
   for n in 1..=130 {
     expect_rules_hold(Request { exponent: nat(n), costs: unit_costs, slot_limit })
+  }
+}
+
+test "apart, the rules hold for every short exponent" {
+  slot_limit = each(2, 3, Int.max_value())
+  for n in 1..=130 {
+    expect_rules_hold(Request { exponent: nat(n), costs: unit_costs, slot_limit, is_apart: true })
   }
 }
 

@@ -15,6 +15,13 @@ pub data Request {
   is_apart: Bool = false,  // the user's routines can't work in place
 }
 
+// A second step reads what the first wrote, so if they're apart, one slot allows only one step.
+pub fn Request.has_enough_slots(self) -> Bool {
+  claim result == (not @is_apart or @slot_limit >= 2 or @exponent.value() <= 2)
+
+  not @is_apart or @slot_limit >= 2 or @exponent.compare(Nat.from_u64(2)) <= 0
+}
+
 // x is in slot 0, and every step writes to a slot from 1 up to the limit.
 pub spec fn keeps_to_slots(recipe: Recipe, limit: Int) -> Bool {
   recipe.slots.size == recipe.chain.steps.size + 1
