@@ -3,12 +3,14 @@ import big { Nat }
 import cli
 import io
 import system
+import ./code { code_text }
 import ./costs { Cost, Costs }
 import ./demonstration
 import ./formula
 import ./planner
 import ./report
 import ./rules { Request, SlotLimit, keeps_every_rule }
+import ./template { Template }
 
 type CostOption = Cost where 0 <= it <= 1_000_000, "must be from 0 to 1000000"
 
@@ -22,6 +24,7 @@ data Options {
   base: Text = "3",              // the x to demonstrate the recipe on
   modulus: Text = "2^521 - 1",   // the demonstration's modulus
   apart: Bool = false,           // plan for routines that can't write over their own input
+  code: cli.File?,               // print only the recipe, as code from this template
 }
 
 Options is cli.Cli {
@@ -29,7 +32,8 @@ Options is cli.Cli {
   square as "--square COST",
   multiply as "--multiply COST",
   base as "--base NUMBER",
-  modulus as "--modulus NUMBER"
+  modulus as "--modulus NUMBER",
+  code as "--code FILE"
 }
 
 type BadInput { message: Text }
@@ -50,9 +54,17 @@ fn read_exponent(options: Options) -> Nat {
   read_positive("exponent", piped.utf8_lossy())
 }
 
+fn read_template(file: cli.File) -> Template {
+  text = io.read_text(file.path()) catch e {
+    fail BadInput { message: "can't read the template: {e}" }
+  }
+
+  template.parse(text) catch e { fail BadInput { message: "in the template, {e.message()}" } }
+}
+
 fn run(options: Options) -> Text fails BadInput {
   // The request has the user's own limits and costs.
-  claim before answer(asked, _, _, _) {
+  claim before answer(asked, _, _, _, _) {
     asked.slot_limit == options.slots
       and asked.is_apart == options.apart
       and asked.costs.square == options.square.units
@@ -60,7 +72,7 @@ fn run(options: Options) -> Text fails BadInput {
   }
 
   // Each number is the one that was read for it.
-  claim before answer(asked, _, x, m) {
+  claim before answer(asked, _, x, m, _) {
     read_exponent returned asked.exponent
       and read_number(text: options.base) returned x
       and read_positive(text: options.modulus) returned m
@@ -68,6 +80,7 @@ fn run(options: Options) -> Text fails BadInput {
 
   base = read_number("base", options.base)
   modulus = read_positive("modulus", options.modulus)
+  form: Template? = if options.code is some(file) { read_template(file) } else { none }
   request = Request {
     exponent: read_exponent(options),
     costs: Costs { square: options.square.units, multiply: options.multiply.units },
@@ -79,15 +92,26 @@ fn run(options: Options) -> Text fails BadInput {
     fail BadInput { message: "with --apart, an exponent over 2 needs at least 2 slots" }
   }
 
-  answer(request, options.effort, base, modulus)
+  answer(request, options.effort, base, modulus, form)
 }
 
-fn answer(request: Request, effort: planner.Effort, base: Nat, modulus: Nat) -> Text {
+fn answer(
+  request: Request,
+  effort: planner.Effort,
+  base: Nat,
+  modulus: Nat,
+  form: Template?,
+) -> Text {
   proved require request.has_enough_slots()
 
   // The recipe that's printed keeps every rule, and is priced at the user's costs.
   claim before report.recipe_text(recipe, costs) {
     keeps_every_rule(recipe, request) and costs == request.costs
+  }
+
+  // So does the one that's written as code.
+  claim before code_text(_, recipe, asked) {
+    keeps_every_rule(recipe, request) and asked == request
   }
 
   claim before report.comparison_text(shown) { planner.is_priced_at(shown.findings, request.costs) }
@@ -101,6 +125,8 @@ fn answer(request: Request, effort: planner.Effort, base: Nat, modulus: Nat) -> 
   }
 
   plan = planner.plan(request, effort)
+  if form is some(given) { return code_text(given, plan.recipe, request) }
+
   power = demonstration.follow(plan.recipe, base, modulus)
   if big.pow_mod(base, request.exponent, modulus) != power {
     panic("the recipe disagrees with a direct modular power")

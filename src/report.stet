@@ -17,7 +17,7 @@ import ./rules {
 
 const comment_column = 24
 
-fn slot_name(slot: Slot) -> Text {
+pub fn slot_name(slot: Slot) -> Text {
   claim read_slot(result) == slot
   claim is_word(result) and not result.bytes.has('^')
 
