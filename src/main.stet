@@ -114,6 +114,10 @@ fn answer(
     keeps_every_rule(recipe, request) and asked == request
   }
 
+  // It's the same recipe either way.
+  claim before report.recipe_text(recipe, _) { recipe == planner.plan(request, effort).recipe }
+  claim before code_text(_, recipe, _) { recipe == planner.plan(request, effort).recipe }
+
   claim before report.comparison_text(shown) { planner.is_priced_at(shown.findings, request.costs) }
 
   // The demonstration shows the true power of the user's base.

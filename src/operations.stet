@@ -21,11 +21,31 @@ pub fn operations_of(recipe: Recipe, has_squares: Bool) -> List<Operation> {
 
   slots = recipe.slots
   var operations = List<Operation>()
+  spec is_sound = keeps_to_slots(recipe, recipe.slot_count()) and never_reads_overwritten(recipe)
   for done, step in recipe.chain.steps {
+    invariant squarings_by(operations) == squarings_in(recipe.chain.steps[..done])
+
+    // Each slot that's been written holds what it does in the recipe.
+    invariant every entry in 0..done + 1 {
+      if is_sound {
+        held_after(operations, slots[entry]) == held(recipe, done, slots[entry])
+      }
+    }
+
+    spec before = operations
     to = slots[done + 1]
     match step {
       :square(entry, times) if has_squares => operations.push(:square(to, slots[entry], times))
       :square(entry, times) => for count in 0..times {
+        invariant squarings_by(operations) == squarings_by(before) + count
+        invariant every slot: Int {
+          if slot != to or count == 0 { held_after(operations, slot) == held_after(before, slot) }
+        }
+
+        invariant if is_sound and count > 0 {
+          held_after(operations, to) == held(recipe, done, slots[entry]) * big.power(2, count)
+        }
+
         operations.push(:square(to, if count == 0 { slots[entry] } else { to }, 1))
       }
       :multiply(left, right) => {

@@ -95,6 +95,35 @@ pub fn assign_slots_apart(take chain: Chain) -> Recipe {
   var slots: List<Slot> = [0]
   slots.reserve(chain.steps.size)
   for index in 0..chain.steps.size {
+    invariant slots.size == index + 1 and slots[0] == 0
+    invariant 1 <= needed_until.size <= index + 1 and needed_until[0] == chain.steps.size
+    invariant every entry in 1..index + 1 { 1 <= slots[entry] < needed_until.size }
+
+    // An entry that's still to be read is in its slot, and that slot isn't free.
+    invariant every entry in 0..index + 1 {
+      if last_reader[entry] >= index {
+        is_intact(slots, entry, index) and needed_until[slots[entry]] >= last_reader[entry]
+      }
+    }
+
+    // Each step's operands outlast the step itself.
+    invariant every done in 0..index {
+      is_intact(slots, chain.steps[done].operands().0, done + 1)
+        and is_intact(slots, chain.steps[done].operands().1, done + 1)
+    }
+
+    // A straight chain needs only its latest entry.
+    invariant if is_straight(chain.steps) {
+      needed_until.size <= 3 and every slot in 1..needed_until.size {
+        if slot == slots[index] {
+          needed_until[slot] == last_reader[index]
+        } else {
+          needed_until[slot] < index
+        }
+      }
+    }
+
+    prove if is_straight(chain.steps) and index > 0 { last_reader[index] == index }
     slot = needed_until.find_where(last => last < index) else needed_until.size
     needed_until.grow_to(slot + 1, 0)
     needed_until[slot] = last_reader[index + 1]
