@@ -11,6 +11,13 @@ STEP = re.compile(r"  t(\d+) = (x|t\d+)(?:(\^2)|\^\(2\^(\d+)\)| \* (x|t\d+)) +# 
 HEADING = re.compile(r"Recipe: ([\d,]+) squarings?, ([\d,]+) multiplications?, ([\d,]+) slots?, cost ([\d.]+)")
 METHODS = ["square-and-multiply", "sliding windows", "runs of ones", "continued fractions", "tuned windows and runs"]
 BASE, MODULUS = 5, 2**127 - 1
+TEMPLATE = """
+begin: $exponent $squarings $multiplications $slots $cost
+slot: var $to
+square: sq $to $a
+multiply: mul $to $a $b
+end:   return $result
+"""
 
 Totals = namedtuple("Totals", "squarings multiplications slots cost")
 
@@ -25,7 +32,7 @@ def describes(text, number):
     return first - sum(rest) == number
 
 
-def follow(lines, exponent, slots):
+def follow(lines, exponent, slots, apart):
     """Follows a recipe's lines, and counts its squarings, multiplications and slots."""
     *steps, ending = lines
     held, unread, squarings, multiplications = {"x": 1}, set(), 0, 0
@@ -41,6 +48,7 @@ def follow(lines, exponent, slots):
         unread -= {left, right}
         assert describes(comment, value), step
         assert 1 <= int(slot) <= slots, step
+        assert not (apart and (times or f"t{slot}" in (left, right))), f"{step} works in place"
         assert f"t{slot}" not in unread, f"{step} overwrites a value that was never used"
         held[f"t{slot}"] = value
         unread.add(f"t{slot}")
@@ -61,12 +69,38 @@ def read_table(table):
     return {row[0]: Totals(*map(Fraction, row[1:5])) for row in rows if row[1:] != ["-"] * 4}, chosen
 
 
-def checked_cost(exponent, slots=8, square="1", multiply="1", effort=100):
-    """Checks every line of the report against the rules, and returns the recipe's cost."""
+def run(command, exponent):
+    return subprocess.run(command, input=hex(exponent), capture_output=True, text=True, check=True).stdout
+
+
+def check_code(command, exponent, lines, totals, has_squares):
+    """Checks that --code gives what someone would get by retyping the report's lines."""
+    with open("form.txt", "w") as form:
+        form.write(TEMPLATE + ("squares: sqn $to $a $n" if has_squares else ""))
+    figures, *code = run(command + ["--code", "form.txt"], exponent).splitlines()
+    whole, *counts = figures.split(" ")
+    assert whole == hex(exponent) and tuple(map(Fraction, counts)) == totals, counts
+
+    *steps, ending = lines
+    expected = [f"var t{slot + 1}" for slot in range(totals.slots)]
+    for step in steps:
+        slot, left, _, times, right, _ = STEP.fullmatch(step).groups()
+        to = f"t{slot}"
+        if right:
+            expected.append(f"mul {to} {right} {left}" if right == to else f"mul {to} {left} {right}")
+        elif times and has_squares:
+            expected.append(f"sqn {to} {left} {times}")
+        else:
+            expected += [f"sq {to} {left}"] + [f"sq {to} {to}"] * (int(times or 1) - 1)
+    assert code == expected + [ending], command
+
+
+def checked_cost(exponent, slots=8, square="1", multiply="1", effort=100, apart=False, code=False):
+    """Checks every line of the report, and perhaps of the code, and returns the recipe's cost."""
     options = dict(slots=slots, square=square, multiply=multiply, effort=effort, base=BASE, modulus=MODULUS)
     command = [os.environ["PROGRAM"]] + [f"--{name}={value}" for name, value in options.items()]
-    output = subprocess.run(command, input=hex(exponent), capture_output=True, text=True, check=True).stdout
-    request, table, recipe, demonstration = output.split("\n\n")
+    command += ["--apart"] if apart else []
+    request, table, recipe, demonstration = run(command, exponent).split("\n\n")
     summary = f"{request}\n{table}"
 
     def priced(squarings, multiplications, slots_used):
@@ -78,11 +112,11 @@ def checked_cost(exponent, slots=8, square="1", multiply="1", effort=100):
     assert settings == [f"Costs: {square} to square, {multiply} to multiply", f"Slot limit: {slots}"], request
 
     heading, *lines = recipe.split("\n")
-    totals = priced(*follow(lines, exponent, slots))
+    totals = priced(*follow(lines, exponent, slots, apart))
     assert totals == tuple(Fraction(n.replace(",", "")) for n in HEADING.fullmatch(heading).groups()), heading
 
     rows, chosen = read_table(table)
-    plain = priced(exponent.bit_length() - 1, bin(exponent).count("1") - 1, min(exponent - 1, 1))
+    plain = priced(exponent.bit_length() - 1, bin(exponent).count("1") - 1, min(exponent - 1, 2 if apart else 1))
     assert totals.cost <= plain.cost, summary
     assert rows["square-and-multiply"] == plain and rows[chosen] == totals, summary
     for row in rows.values():
@@ -93,6 +127,10 @@ def checked_cost(exponent, slots=8, square="1", multiply="1", effort=100):
 
     power = pow(BASE, exponent, MODULUS)
     assert demonstration.endswith(f"  x       = {BASE}\n  modulus = {MODULUS}\n  result  = {power}\n"), summary
+
+    if code:
+        for has_squares in [True, False]:
+            check_code(command, exponent, lines, totals, has_squares)
     return totals.cost
 
 
@@ -127,16 +165,19 @@ assert checked_cost(2**163 - 2, square="0") == 9
 rng = random.Random(1)
 for _ in range(150):
     pieces = [rng.choice(["1", "0", "10", "110"]) * rng.choice([1, 1, 2, 5, 70]) for _ in range(rng.randrange(60))]
-    checked_cost(
-        int("1" + "".join(pieces), 2),
-        slots=rng.choice([1, 2, 3, 4, 6, 50]),
+    exponent, slots = int("1" + "".join(pieces), 2), rng.choice([1, 2, 3, 4, 6, 50])
+    options = dict(
         square=rng.choice(["0", "0.001", "0.8", "1", "3", "1000000"]),
         multiply=rng.choice(["0", "1", "1", "2.5", "1000000"]),
         effort=2,
+        code=True,
     )
+    in_place = checked_cost(exponent, slots, **options)
+    assert checked_cost(exponent, slots + 1, apart=True, **options) <= in_place, hex(exponent)
 
 # These are far longer than any exponent in use.
 checked_cost(rng.getrandbits(65536), slots=1000)
 checked_cost(rng.getrandbits(262144))
 assert checked_cost(2**1048576 - 3, slots=100000) < 1048576 + 40
 assert checked_cost(2**1000003 - 21, slots=2) < 1000003 + 40
+checked_cost(rng.getrandbits(65536), slots=1000, effort=0, apart=True, code=True)

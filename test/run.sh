@@ -43,3 +43,18 @@ grep -q 'the output is incomplete' err
 { "$PROGRAM" 3^41000 --effort 0 --slots 1 2> err || echo $? > code; } | head -n 1 > /dev/null
 test "$(cat code)" = 141
 test ! -s err
+
+# A template may be anywhere, behind a link or in a pipe, but it has to be readable.
+mkdir forms work
+printf 'square: $to=$a^2\nmultiply: $to=$a*$b\n' > forms/short
+ln -s ../forms/short work/link
+cd work
+for form in ../forms/short "$PWD/../forms/short" link /dev/stdin; do
+  test "$(cat link | "$PROGRAM" 2 --code "$form")" = 't1=x^2'
+done
+for form in absent absent/form ../forms -; do
+  code=0
+  "$PROGRAM" 2 --code "$form" > out 2> err || code=$?
+  test "$code" = 2
+  test ! -s out
+done
