@@ -1,10 +1,13 @@
 # Notes
 
 ## Open questions about the spec
-None.
+- **Should `--method` give a recipe that's dearer than square-and-multiply?** Today it doesn't. The
+  ticket gives any row's recipe if it's "usable", and SPEC.md says that no recipe is dearer (rule 4).
+  So `2^300 + 2^255 - 1 --method runs` is refused, though its row has figures: 565 against 555. If a
+  regular recipe is worth that to you, rule 4 needs an exception.
 
 ## Rules that must always hold
-The first six hold with `--code`, `--apart`, both or neither.
+The first six hold with any of `--code`, `--apart` and `--method`, or none.
 1. The recipe gives me exactly the power that I asked for.
 2. No step reads a slot after the value that it needs there has been overwritten.
 3. The recipe never uses more slots than I allowed.
@@ -14,6 +17,9 @@ The first six hold with `--code`, `--apart`, both or neither.
 7. The code does exactly the operations of the recipe that I'd get without `--code`, so it gives
    exactly my power.
 8. With `--apart`, no step and no operation in the code writes a slot that it reads.
+9. With `--method`, any recipe that I get, in the report or as code, is the named row's, and has
+   that row's figures.
+10. Without `--method`, I get the cheapest recipe in the table that keeps these rules.
 
 ## Other rules
 ### Settled by the owner
@@ -25,8 +31,9 @@ The first six hold with `--code`, `--apart`, both or neither.
   and a multiplication for each one bit after the first.
 - **"Every recipe" means the printed recipe, and not the table's losing rows.** A row may be dearer
   than square-and-multiply, as runs of ones are for `2^300 + 2^255 - 1`.
-- **A bug in a search doesn't fail the run.** If the cheapest recipe breaks a rule, its row says so,
-  the next cheapest that keeps the rules is printed, and the exit code is 0. So a script that reads
+- **A bug in a search doesn't fail the run,** unless `--method` names that search, which then has no
+  recipe. If the cheapest recipe breaks a rule, its row says so, the next cheapest that keeps the
+  rules (or the one that `--method` names) is printed, and the exit code is 0. So a script that reads
   only the recipe, or the code, won't notice.
 - **An exponent's length has no limit.** From about a million bits, a run can take minutes or
   gigabytes, whatever the effort.
@@ -42,11 +49,13 @@ The first six hold with `--code`, `--apart`, both or neither.
 - A request gives the same recipe on every run, with any number of cores. Effort is counted in work
   and not in time. More effort or more slots usually give a cheaper recipe, but can give a dearer one.
 - If a squaring costs more than a multiplication, the recipe multiplies a value by itself instead.
-  The row for square-and-multiply still pays for its squarings.
+  The row for square-and-multiply still pays for its squarings, and `--method plain` does them.
 - A method's row has dashes if it found nothing within the slot limit. Runs of ones have a recipe
   if there are two slots and four ones in a row, and continued fractions if there are three slots
   and the exponent is over 1. The other methods always have one. With `--apart`, those are three
   slots and four.
+- If `--method` names a row with dashes, the reason given is the exponent if no number of slots would
+  help, and otherwise the slot limit.
 - With `--code` there's no demonstration, but a bad `--base` or `--modulus` is still refused.
 - A template's key is all that comes before the line's first colon, exactly as written. So an
   indented key or `#`, or a line of spaces, is bad input. A byte order mark at the start of the file
