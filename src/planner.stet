@@ -1,11 +1,11 @@
-// Tries each method on a request, and picks the cheapest recipe.
+// Tries each method on a request, and picks the cheapest recipe, or the one that the user names.
 import ./candidate { Candidate }
 import ./chain { Chain, cost_follows_counts, cost_of, has_no_unused_step, square_and_multiply }
-import ./costs { Costs }
+import ./costs { Costs, cost_text }
 import ./fractions
 import ./recipe { Recipe }
 import ./rules {
-  Request, keeps_apart, keeps_every_rule, keeps_to_slots, never_reads_overwritten,
+  Request, keeps_apart, keeps_every_rule, keeps_to_slots, never_reads_overwritten, plain_cost,
   plain_cost_follows_bits, plain_cost_of, reached,
 }
 import ./seeds
@@ -134,6 +134,53 @@ fn cheapest(findings: [Finding]) -> (Size, Candidate) {
   }
 
   (winner, best)
+}
+
+// Why a method has no recipe that may be printed. The costs are in thousandths.
+pub type NoRecipe =
+  | no_long_run
+  | nothing_to_split
+  | too_few_slots
+  | too_dear(cost: Int, plain: Int)
+  | broke_a_rule
+
+pub fn NoRecipe.message(self) -> Text {
+  match self {
+    :no_long_run => "the exponent doesn't have {seeds.min_run_length} one bits in a row"
+    :nothing_to_split => "an exponent of 1 can't be split"
+    :too_few_slots => "it found none within the slot limit"
+    :too_dear(cost, plain) => "its best costs {cost_text(cost)}, which is more than square-and-multiply's {cost_text(plain)}"
+    :broke_a_rule => "its best broke a rule, which is a bug in powchain"
+  }
+}
+
+// Makes this method's recipe the chosen one. Those that lost haven't been checked, and may be
+// dearer than square-and-multiply.
+pub fn Plan.pick(edit self, method: Method, request: Request) {
+  finding = @findings.first_where(each => each.method == method) else panic("each method has a row")
+  best = match finding.outcome {
+    :found(found) => found
+    :nothing => fail why_nothing(method, request)
+    :rejected => fail NoRecipe.broke_a_rule
+  }
+
+  if not request.accepts(best.recipe) {
+    plain = plain_cost(request.exponent, request.costs)
+    if best.score.cost > plain { fail NoRecipe.too_dear(best.score.cost, plain) }
+    fail NoRecipe.broke_a_rule
+  }
+
+  @recipe = best.recipe
+  @method = method
+}
+
+// Blames the slots only if more of them would help.
+fn why_nothing(method: Method, request: Request) -> NoRecipe {
+  match method {
+    :runs if not seeds.has_notable_run(Bits(request.exponent)) => :no_long_run
+    :fractions if request.exponent.bit_length() == 1 => :nothing_to_split
+    else => :too_few_slots
+  }
 }
 
 fn find_each(request: Request, effort: Effort) -> List<Finding> {

@@ -187,3 +187,60 @@ test "a tie goes to fewer slots, then to fewer multiplications, and then to the 
   multiplied = Chain { steps: fifteen }.without_squarings().steps
   expect choice(15, 2, unit_costs, [multiplied, fifteen, fifteen]).method == :runs
 }
+
+// Returns why the method can't be picked, or none if it can.
+fn Plan.refusal(self, method: Method, request: Request) -> NoRecipe? {
+  var picked = copy self
+  picked.pick(method, request) catch e { return e }
+  none
+}
+
+test "a method can be picked if its row has a recipe that's no dearer than square-and-multiply" (
+  shape: Shape,
+  costs: Costs,
+  slots: FewSlots,
+  is_apart: Bool,
+) {
+  exponent = exponent_with(shape)
+  slot_limit = slots + if is_apart { 1 } else { 0 }
+  request = Request { exponent, costs, slot_limit, is_apart }
+  plain = (exponent.bit_length() - 1) * costs.square + (exponent.count_ones() - 1) * costs.multiply
+  found = plan(request, 0)
+  for at, method in Method.all {
+    match found.findings[at].outcome {
+      :found(best) if best.score.cost <= plain => {
+        var picked = copy found
+        picked.pick(method, request)
+        expect picked == Plan { findings: found.findings, method, recipe: best.recipe }
+      }
+      :found(best) => expect found.refusal(method, request) == :too_dear(best.score.cost, plain)
+      :nothing => expect found.refusal(method, request) is not none
+      :rejected => panic("a search broke a rule")
+    }
+  }
+}
+
+test "a row's dashes are blamed on the slots exactly if more slots would fill it" {
+  is_apart = each(false, true)
+  for n in 1..=130 {
+    roomy = Request { exponent: nat(n), costs: unit_costs, slot_limit: 99, is_apart }
+    tight = Request { ..roomy, slot_limit: 2 }
+    (best_case, found) = (plan(roomy, 0), plan(tight, 0))
+    for at, finding in found.findings {
+      if finding.outcome is not :nothing { continue }
+      expect (found.refusal(finding.method, tight) == :too_few_slots)
+        == (best_case.findings[at].outcome is :found(_))
+    }
+  }
+}
+
+test "a recipe that breaks a rule can't be picked, whether it would have won or lost" {
+  request = Request { exponent: nat(15), costs: unit_costs, slot_limit: 2 }
+  sixty_four: List<Step> = [:square(0, 6)]
+  var found = choice(15, 2, unit_costs, [sixteen, fifteen, sixty_four])
+  expect found.refusal(:windows, request) == :broke_a_rule
+  expect found.refusal(:fractions, request) == :broke_a_rule
+
+  found.pick(:plain, request)
+  expect found.method == :plain and found.rejected() == [:windows]
+}

@@ -215,7 +215,7 @@ fn total_cost(steps: [Step], costs: Costs) -> Int {
   total
 }
 
-fn plain_cost(exponent: Nat, costs: Costs) -> Int {
+pub fn plain_cost(exponent: Nat, costs: Costs) -> Int {
   claim result == plain_cost_of(exponent.value(), costs)
 
   var total = 0, bit = 0

@@ -8,7 +8,7 @@ import ./tables { Table, odd_windows }
 import ./terms { Bits }
 
 // Windows deal with shorter runs just as well.
-const min_run_length = 4
+pub const min_run_length = 4
 const max_notable_runs = 4
 const max_helper_length = 40
 
@@ -31,6 +31,8 @@ pub fn window_tables(bits: Bits, slot_limit: SlotLimit) -> List<Table> {
 
   found
 }
+
+pub fn has_notable_run(bits: Bits) -> Bool { not notable_lengths(bits).is_empty() }
 
 // Returns tables that pair some of the exponent's runs of ones with some windows. If there are more
 // pairs than `most`, it takes a sample. All of those may need too many slots, so it adds some lean
