@@ -7,7 +7,7 @@ import ./code { code_text }
 import ./costs { Cost, Costs }
 import ./demonstration
 import ./formula
-import ./planner
+import ./planner { Method }
 import ./report
 import ./rules { Request, SlotLimit, keeps_every_rule }
 import ./template { Template }
@@ -25,6 +25,7 @@ data Options {
   modulus: Text = "2^521 - 1",   // the demonstration's modulus
   apart: Bool = false,           // plan for routines that can't write over their own input
   code: cli.File?,               // print only the recipe, as code from this template
+  method: Method?,               // use this method's recipe, and not the cheapest
 }
 
 Options is cli.Cli {
@@ -33,7 +34,8 @@ Options is cli.Cli {
   multiply as "--multiply COST",
   base as "--base NUMBER",
   modulus as "--modulus NUMBER",
-  code as "--code FILE"
+  code as "--code FILE",
+  method as "--method NAME"
 }
 
 type BadInput { message: Text }
@@ -64,7 +66,7 @@ fn read_template(file: cli.File) -> Template {
 
 fn run(options: Options) -> Text fails BadInput {
   // The request has the user's own limits and costs.
-  claim before answer(asked, _, _, _, _) {
+  claim before answer(asked, _, _, _, _, _) {
     asked.slot_limit == options.slots
       and asked.is_apart == options.apart
       and asked.costs.square == options.square.units
@@ -72,7 +74,7 @@ fn run(options: Options) -> Text fails BadInput {
   }
 
   // Each number is the one that was read for it.
-  claim before answer(asked, _, x, m, _) {
+  claim before answer(asked, _, _, x, m, _) {
     read_exponent returned asked.exponent
       and read_number(text: options.base) returned x
       and read_positive(text: options.modulus) returned m
@@ -92,12 +94,13 @@ fn run(options: Options) -> Text fails BadInput {
     fail BadInput { message: "with --apart, an exponent over 2 needs at least 2 slots" }
   }
 
-  answer(request, options.effort, base, modulus, form)
+  answer(request, options.effort, options.method, base, modulus, form)
 }
 
 fn answer(
   request: Request,
   effort: planner.Effort,
+  method: Method?,
   base: Nat,
   modulus: Nat,
   form: Template?,
@@ -114,9 +117,14 @@ fn answer(
     keeps_every_rule(recipe, request) and asked == request
   }
 
-  // It's the same recipe either way.
-  claim before report.recipe_text(recipe, _) { recipe == planner.plan(request, effort).recipe }
-  claim before code_text(_, recipe, _) { recipe == planner.plan(request, effort).recipe }
+  // It's the same recipe either way: the named row's, or else the cheapest.
+  claim before report.recipe_text(recipe, _) {
+    planner.plan(request, effort).recipe_for(method) == recipe
+  }
+
+  claim before code_text(_, recipe, _) {
+    planner.plan(request, effort).recipe_for(method) == recipe
+  }
 
   claim before report.comparison_text(shown) { planner.is_priced_at(shown.findings, request.costs) }
 
@@ -128,7 +136,13 @@ fn answer(
         == demonstration.residue(base.value(), request.exponent.value(), modulus.value())
   }
 
-  plan = planner.plan(request, effort)
+  var plan = planner.plan(request, effort)
+  if method is some(named) {
+    plan.pick(named, request) catch e {
+      fail BadInput { message: "--method {named.name} has no recipe: {e.message()}" }
+    }
+  }
+
   if form is some(given) { return code_text(given, plan.recipe, request) }
 
   power = demonstration.follow(plan.recipe, base, modulus)

@@ -136,6 +136,13 @@ fn cheapest(findings: [Finding]) -> (Size, Candidate) {
   (winner, best)
 }
 
+// The recipe in the named method's row, or the chosen one if no method is named.
+pub spec fn Plan.recipe_for(self, method: Method?) -> Recipe? {
+  some(named) = method else return @recipe
+  row = try @findings.first_where(finding => finding.method == named)
+  if row.outcome is :found(best) { best.recipe } else { none }
+}
+
 // Why a method has no recipe that may be printed. The costs are in thousandths.
 pub type NoRecipe =
   | no_long_run
