@@ -65,13 +65,15 @@ fn read_template(file: cli.File) -> Template {
 }
 
 fn run(options: Options) -> Text fails BadInput {
-  // The request has the user's own limits and costs.
+  // The limits, the costs and the method are the user's own.
   claim before answer(asked, _, _, _, _, _) {
     asked.slot_limit == options.slots
       and asked.is_apart == options.apart
       and asked.costs.square == options.square.units
       and asked.costs.multiply == options.multiply.units
   }
+
+  claim before answer(_, _, method, _, _, _) { method == options.method }
 
   // Each number is the one that was read for it.
   claim before answer(asked, _, _, x, m, _) {
@@ -127,6 +129,18 @@ fn answer(
   }
 
   claim before report.comparison_text(shown) { planner.is_priced_at(shown.findings, request.costs) }
+
+  // Naming a method changes no row, and makes that method's row the chosen one.
+  claim before report.comparison_text(shown) {
+    shown.findings == planner.plan(request, effort).findings
+      and shown.method == (method else planner.plan(request, effort).method)
+  }
+
+  // Only a named method is refused, and only if its row has no recipe that keeps the rules.
+  claim succeeds
+    == (method is none
+      or (planner.plan(request, effort).recipe_for(method) is some(recipe)
+        and keeps_every_rule(recipe, request)))
 
   // The demonstration shows the true power of the user's base.
   claim before report.demonstration_text(x, m, shown) {

@@ -58,6 +58,7 @@ pub fn plan(request: Request, effort: Effort) -> Plan {
   }
 
   claim is_priced_at(result.findings, request.costs)
+  claim has_each_method(result.findings)
 
   choose(request, find_each(request, effort))
 }
@@ -66,6 +67,11 @@ pub spec fn is_priced_at(findings: [Finding], costs: Costs) -> Bool {
   every finding in findings {
     if finding.outcome is :found(best) { best.costs == costs }
   }
+}
+
+// Each method has one row, and they're in order.
+pub spec fn has_each_method(findings: [Finding]) -> Bool {
+  findings.size == Method.all.size and every at, finding in findings { Int(finding.method) == at }
 }
 
 spec fn is_valid(finding: Finding, request: Request) -> Bool {
@@ -139,7 +145,7 @@ fn cheapest(findings: [Finding]) -> (Size, Candidate) {
 // The recipe in the named method's row, or the chosen one if no method is named.
 pub spec fn Plan.recipe_for(self, method: Method?) -> Recipe? {
   some(named) = method else return @recipe
-  row = try @findings.first_where(finding => finding.method == named)
+  row = try @findings.get(Int(named))
   if row.outcome is :found(best) { best.recipe } else { none }
 }
 
@@ -164,8 +170,25 @@ pub fn NoRecipe.message(self) -> Text {
 // Makes this method's recipe the chosen one. Those that lost haven't been checked, and may be
 // dearer than square-and-multiply.
 pub fn Plan.pick(edit self, method: Method, request: Request) {
-  finding = @findings.first_where(each => each.method == method) else panic("each method has a row")
-  best = match finding.outcome {
+  proved require has_each_method(@findings), is_priced_at(@findings, request.costs)
+  claim @findings == old @findings
+
+  // A method is refused exactly if its row has no recipe that keeps the rules.
+  claim succeeds == is_valid(@findings[Int(method)], request)
+  claim if succeeds { @method == method and @recipe_for(method) == @recipe }
+
+  // Picking a method is no way around the rules.
+  claim if succeeds { keeps_every_rule(@recipe, request) }
+
+  // A refusal over the cost quotes the true costs.
+  claim if fails NoRecipe.too_dear(cost, plain) {
+    @recipe_for(method) is some(recipe)
+      and cost == cost_of(recipe.chain.steps, request.costs)
+      and plain == plain_cost_of(request.exponent.value(), request.costs)
+      and cost > plain
+  }
+
+  best = match @findings[Int(method)].outcome {
     :found(found) => found
     :nothing => fail why_nothing(method, request)
     :rejected => fail NoRecipe.broke_a_rule
@@ -193,6 +216,7 @@ fn why_nothing(method: Method, request: Request) -> NoRecipe {
 fn find_each(request: Request, effort: Effort) -> List<Finding> {
   proved require request.has_enough_slots()
   claim is_priced_at(result, request.costs)
+  claim has_each_method(result)
   claim result.size > 0 and is_valid(result[0], request)
 
   costs = request.costs
@@ -246,6 +270,10 @@ fn plain_candidate(request: Request) -> Candidate {
 }
 
 fn search(request: Request, effort: Effort) -> List<(Method, Chain?)> {
+  // Each method after square-and-multiply is there, in order.
+  claim result.size == Method.all.size - 1
+  claim every at, found in result { Int(found.0) == at + 1 }
+
   bits = Bits(request.exponent)
   window_tables = seeds.window_tables(bits, request.slot_limit)
   windows = seeds.ranked(window_tables, bits, request)
