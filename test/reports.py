@@ -7,7 +7,13 @@ from fractions import Fraction
 
 STEP = re.compile(r"  t(\d+) = (x|t\d+)(?:(\^2)|\^\(2\^(\d+)\)| \* (x|t\d+)) +# (.*)")
 HEADING = re.compile(r"Recipe: ([\d,]+) squarings?, ([\d,]+) multiplications?, ([\d,]+) slots?, cost ([\d.]+)")
-METHODS = ["square-and-multiply", "sliding windows", "runs of ones", "continued fractions", "tuned windows and runs"]
+METHODS = {
+    "plain": "square-and-multiply",
+    "windows": "sliding windows",
+    "runs": "runs of ones",
+    "fractions": "continued fractions",
+    "tuned": "tuned windows and runs",
+}
 BASE, MODULUS = 5, 2**127 - 1
 TEMPLATE = """
 begin: $exponent $squarings $multiplications $slots $cost
@@ -61,10 +67,16 @@ def read_table(table):
     """Returns the totals of each method that has a recipe, and the method that's marked as chosen."""
     header, *rows = [re.split(r"  +", line) for line in table.split("\n")]
     assert header == ["method", *Totals._fields], table
-    assert [row[0] for row in rows] == METHODS, table
+    assert [row[0] for row in rows] == list(METHODS.values()), table
     assert [mark for row in rows for mark in row[5:]] == ["<- chosen"], table
     [chosen] = [row[0] for row in rows if row[5:]]
     return {row[0]: Totals(*map(Fraction, row[1:5])) for row in rows if row[1:] != ["-"] * 4}, chosen
+
+
+def command_for(apart, **options):
+    options.update(base=BASE, modulus=MODULUS)
+    command = [os.environ["PROGRAM"]] + [f"--{name}={value}" for name, value in options.items() if value is not None]
+    return command + (["--apart"] if apart else [])
 
 
 def run(command, exponent):
@@ -93,11 +105,9 @@ def check_code(command, exponent, lines, totals, has_squares):
     assert code == expected + [ending], command
 
 
-def checked_cost(exponent, slots=8, square="1", multiply="1", effort=100, apart=False, code=False):
+def checked_cost(exponent, slots=8, square="1", multiply="1", effort=100, apart=False, code=False, method=None):
     """Checks every line of the report, and perhaps of the code, and returns the recipe's cost."""
-    options = dict(slots=slots, square=square, multiply=multiply, effort=effort, base=BASE, modulus=MODULUS)
-    command = [os.environ["PROGRAM"]] + [f"--{name}={value}" for name, value in options.items()]
-    command += ["--apart"] if apart else []
+    command = command_for(apart, slots=slots, square=square, multiply=multiply, effort=effort, method=method)
     request, table, recipe, demonstration = run(command, exponent).split("\n\n")
     summary = f"{request}\n{table}"
 
@@ -121,7 +131,8 @@ def checked_cost(exponent, slots=8, square="1", multiply="1", effort=100, apart=
         assert row == priced(*row[:3]) and row.slots <= slots, summary
         # An operation at most doubles the exponent.
         assert row.squarings + row.multiplications >= (exponent - 1).bit_length(), summary
-    assert chosen == min(rows, key=lambda m: (rows[m].cost, rows[m].slots, rows[m].multiplications)), summary
+    cheapest = min(rows, key=lambda m: (rows[m].cost, rows[m].slots, rows[m].multiplications))
+    assert chosen == (METHODS[method] if method else cheapest), summary
 
     power = pow(BASE, exponent, MODULUS)
     assert demonstration.endswith(f"  x       = {BASE}\n  modulus = {MODULUS}\n  result  = {power}\n"), summary
