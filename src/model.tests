@@ -1,6 +1,7 @@
 // Slow and obvious versions for the tests, and the inputs that they share.
 import big { Nat }
 import ./chain { Chain }
+import ./costs { Counts }
 import ./recipe { Recipe }
 
 pub fn nat(n: Int) -> Nat { Nat.from_u64(u64(n)) }
@@ -24,6 +25,10 @@ pub fn exponent_with(shape: Shape) -> Nat {
     digits.add((if index % 2 == 0 { "1" } else { "0" }).repeat(run.length))
   }
 
+  from_binary(digits)
+}
+
+pub fn from_binary(digits: Str) -> Nat {
   Nat.parse_radix(digits, 2, digits.size) else panic("these are binary digits")
 }
 
@@ -104,4 +109,38 @@ pub fn works_in_place(recipe: Recipe) -> Bool {
   }
 
   false
+}
+
+// Counts the operations that follow a table's. Start from the first piece's power, square for each
+// later bit, and multiply for each later piece that isn't zero.
+fn with_pieces(table: Counts, pieces: [Str]) -> Counts {
+  Counts {
+    squarings: table.squarings + pieces[1..].sum(piece => piece.size),
+    multiplications: table.multiplications + pieces[1..].count(piece => piece != "0"),
+  }
+}
+
+// Counts the operations of the owner's recipe with a run of k ones, for these binary digits.
+pub fn run_by_hand(digits: Str, k: Size) -> Counts {
+  var table = Counts {}, built = 1
+  for bit in k.to_radix(2, 1).bytes[1..] {
+    table.squarings += built
+    table.multiplications += 1
+    built *= 2
+    if bit == '1' {
+      table.squarings += 1
+      table.multiplications += 1
+      built += 1
+    }
+  }
+
+  run = "1".repeat(k)
+  var pieces = List<Str>(), rest = digits
+  while not rest.is_empty() {
+    size = if rest.starts_with(run) { k } else { 1 }
+    pieces.push(rest[..size])
+    rest = rest[size..]
+  }
+
+  with_pieces(table, pieces)
 }

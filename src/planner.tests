@@ -1,7 +1,10 @@
 import ./chain { Step }
 import ./costs { Counts }
 import ./formula
-import ./model { Shape, exponent_in_slots, exponent_with, nat, uses_every_step, works_in_place }
+import ./model {
+  Shape, exponent_in_slots, exponent_with, from_binary, nat, run_by_hand, uses_every_step,
+  works_in_place,
+}
 
 const unit_costs = Costs { square: 1, multiply: 1 }
 
@@ -82,6 +85,39 @@ test "no method drops out or misses a long run, if there are slots for it" (
       expect outcomes[Int(Method.runs)] is :found(best)
         and best.score.cost <= cost_with_run(request, length, at == 0)
     }
+  }
+}
+
+// Unlike a Shape's runs, these have any length, since the best piece depends on what divides them.
+data Stretch { ones: Size where 1 <= it <= 90, zeros: Size where it <= 9 }
+
+type Stretches = List<Stretch> where 1 <= it.size <= 8
+
+fn binary_digits(stretches: Stretches) -> Text {
+  stretches.map(stretch => "1".repeat(stretch.ones) + "0".repeat(stretch.zeros)).join("")
+}
+
+// Returns a request with room for a recipe that takes this many slots in place.
+fn request_for(digits: Str, costs: Costs, slots: Size, is_apart: Bool) -> Request {
+  Request { exponent: from_binary(digits), costs, slot_limit: slots + Int(is_apart), is_apart }
+}
+
+fn Plan.row_cost(self, method: Method) -> Int {
+  :found(best) = @findings[Int(method)].outcome else panic("the row has no recipe")
+  best.score.cost
+}
+
+test "runs of ones are never dearer than a recipe by hand, with a run of any length" (
+  stretches: Stretches,
+  costs: Costs,
+  spare: FewSlots,
+  is_apart: Bool,
+) {
+  digits = binary_digits(stretches)
+  found = plan(request_for(digits, costs, 1 + spare, is_apart), 0)
+  for k in 4..=digits.size {
+    if not digits.contains("1".repeat(k)) { break }
+    expect found.row_cost(:runs) <= costs.of_counts(run_by_hand(digits, k))
   }
 }
 
