@@ -11,6 +11,7 @@ import ./rules {
 import ./seeds
 import ./tables { Table }
 import ./terms { Bits }
+import ./textbook
 import ./tuning
 
 pub table Method | title: Str {
@@ -287,12 +288,23 @@ fn search(request: Request, effort: Effort) -> List<(Method, Chain?)> {
   runs = seeds.ranked(run_tables, bits, request)
   split = fractions.best_chain(request, trials(effort, 10 * fraction_work))
   tuned = tuning.tune(windows, runs, bits, request, trials(effort, table_work))
+
+  // The textbook's chains don't seed the tuning, since a better start can lead to a worse end.
+  costs = request.costs
+  by_runs = better(first_chain(runs, bits, request), textbook.runs(bits, request), costs)
   [
     (:windows, first_chain(windows, bits, request)),
-    (:runs, first_chain(runs, bits, request)),
+    (:runs, by_runs),
     (:fractions, split),
-    (:tuned, tuned.recipe.chain),
+    (:tuned, better(tuned.recipe.chain, by_runs, costs)),
   ]
+}
+
+// A tie goes to the first.
+fn better(take first: Chain?, take second: Chain?, costs: Costs) -> Chain? {
+  some(holder) = first else return second
+  some(challenger) = second else return first
+  if Candidate(challenger, costs).score < Candidate(holder, costs).score { second } else { first }
 }
 
 fn first_chain(ranked: [Table], bits: Bits, request: Request) -> Chain? {

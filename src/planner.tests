@@ -26,6 +26,7 @@ fn expect_rules_hold(request: Request) {
     expect uses_every_step(best.recipe.chain)
     expect cost <= best.score.cost
     if is_apart { expect not works_in_place(best.recipe) }
+    if each.method is :windows | :runs { expect found.row_cost(:tuned) <= best.score.cost }
   }
 }
 
@@ -160,16 +161,16 @@ test "runs of ones beat windows on an exponent that's mostly ones" {
 }
 
 test "a run of ones is used even if slots and effort are scarce" {
-  // The run of 250 takes 12 multiplications, and the three ones below it take one each.
-  expect length_by(:runs, "2^255 - 21", 2) == 254 + 12 + 3
+  // A run of 50 takes 7 multiplications, its 4 repeats take one each, and so do the 3 ones below.
+  expect length_by(:runs, "2^255 - 21", 2) == 254 + 7 + 4 + 3
 }
 
 test "a run that isn't on top fits in two slots too" {
   costs = Costs { square: 0, multiply: 1 }
   request = Request { exponent: formula.parse("2^300 + 2^255 - 1"), costs, slot_limit: 2 }
 
-  // The run of 255 takes 14 multiplications, and the top bit takes one.
-  expect plan(request, 0).recipe.chain.counts().multiplications == 14 + 1
+  // A run of 85 takes 9 multiplications, and is used 3 times.
+  expect plan(request, 0).recipe.chain.counts().multiplications == 9 + 3
 }
 
 fn counts_at(exponent: Int, square: Int, multiply: Int) -> Counts {

@@ -48,7 +48,7 @@ fn Bits.next_one(self, at: Size) -> Size {
 }
 
 // Returns how many ones come in a row, from this position up.
-fn Bits.ones_from(self, at: Size) -> Size {
+pub fn Bits.ones_from(self, at: Size) -> Size {
   if @word(at) & 1 == 1 { @run_ends[at] - at } else { 0 }
 }
 

@@ -30,7 +30,8 @@ def check_each_method(exponent, apart=False, **options):
     return outcomes
 
 
-assert check_each_method(2**300 + 2**255 - 1, effort=2) == ["given", "given", "dear", "given", "given"]
+assert check_each_method(2**300 + 2**255 - 1, effort=2) == ["given"] * 5
+assert check_each_method(2**300 + 15, slots=2, effort=2) == ["given", "given", "dear", "dear", "given"]
 
 rng, seen = random.Random(1), set()
 for _ in range(80):
