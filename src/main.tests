@@ -462,6 +462,13 @@ test "the chosen recipe may use a run that's shorter than any in the exponent" w
   })
 }
 
+test "sliding windows use spare slots on an exponent that's mostly ones" with scenarios {
+  with_tool(() => {
+    expect printed_cost("2^521 - 3", "--slots 100 --method windows") <= 633
+    expect printed_cost("2^255 - 21", "--slots 100 --method windows") <= 316
+  })
+}
+
 test "an exponent that's just a run of four is built in two slots" with scenarios {
   with_tool(() => {
     stdout = """

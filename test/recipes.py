@@ -37,6 +37,7 @@ assert checked_cost(2**163 - 2, square="0") == 9
 assert checked_cost(5 * 2**248 - 3, method="runs") <= 291
 assert checked_cost(2**251 + 17 * 2**192 - 1, slots=3, apart=True, method="runs", code=True) <= 283
 assert checked_cost(2**12730 - 2**279 - 1, slots=2, square="0") <= 88
+assert checked_cost(2**521 - 3, slots=100, method="windows") <= 633
 
 rng = random.Random(1)
 for _ in range(150):
