@@ -144,3 +144,16 @@ pub fn run_by_hand(digits: Str, k: Size) -> Counts {
 
   with_pieces(table, pieces)
 }
+
+// Counts the operations of textbook sliding windows of this width, for these binary digits.
+pub fn windows_by_hand(digits: Str, width: Size) -> Counts {
+  var pieces = List<Str>(), rest = digits
+  while not rest.is_empty() {
+    var size = if rest.starts_with("1") { min(width, rest.size) } else { 1 }
+    while size > 1 and rest[size - 1] == '0' { size -= 1 }
+    pieces.push(rest[..size])
+    rest = rest[size..]
+  }
+
+  with_pieces(Counts { squarings: 1, multiplications: (1 << (width - 1)) - 1 }, pieces)
+}

@@ -3,7 +3,7 @@ import ./costs { Counts }
 import ./formula
 import ./model {
   Shape, exponent_in_slots, exponent_with, from_binary, nat, run_by_hand, uses_every_step,
-  works_in_place,
+  windows_by_hand, works_in_place,
 }
 
 const unit_costs = Costs { square: 1, multiply: 1 }
@@ -119,6 +119,21 @@ test "runs of ones are never dearer than a recipe by hand, with a run of any len
   for k in 4..=digits.size {
     if not digits.contains("1".repeat(k)) { break }
     expect found.row_cost(:runs) <= costs.of_counts(run_by_hand(digits, k))
+  }
+}
+
+type Width = Size where 2 <= it <= 12
+
+test "sliding windows are never dearer than the textbook's, at any width that fits" (
+  stretches: Stretches,
+  costs: Costs,
+  widest: Width,
+  is_apart: Bool,
+) {
+  digits = binary_digits(stretches)
+  found = plan(request_for(digits, costs, 1 << (widest - 1), is_apart), 0)
+  for width in 2..=widest {
+    expect found.row_cost(:windows) <= costs.of_counts(windows_by_hand(digits, width))
   }
 }
 
