@@ -291,12 +291,13 @@ fn search(request: Request, effort: Effort) -> List<(Method, Chain?)> {
 
   // The textbook's chains don't seed the tuning, since a better start can lead to a worse end.
   costs = request.costs
+  by_windows = better(first_chain(windows, bits, request), textbook.windows(bits, request), costs)
   by_runs = better(first_chain(runs, bits, request), textbook.runs(bits, request), costs)
   [
-    (:windows, first_chain(windows, bits, request)),
+    (:windows, by_windows),
     (:runs, by_runs),
     (:fractions, split),
-    (:tuned, better(tuned.recipe.chain, by_runs, costs)),
+    (:tuned, better(tuned.recipe.chain, better(by_windows, by_runs, costs), costs)),
   ]
 }
 

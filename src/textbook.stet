@@ -1,10 +1,35 @@
 // The chains that someone would write by hand. The searches only try some tables, and cut the
 // exponent from the right, so they can miss these.
+import ./candidate { Candidate }
 import ./chain { Chain, Entry, input }
 import ./costs { Counts }
 import ./rules { Request }
 import ./seeds { min_run_length }
 import ./terms { Bits }
+
+// Returns the best chain of sliding windows. A width of w takes 2^(w - 1) slots: one for each odd
+// power but x, and one for the total.
+pub fn windows(bits: Bits, request: Request) -> Chain? {
+  // Any wider, and the table alone has more operations than all of square-and-multiply.
+  widest_useful = bits.size.bit_width() + 1
+  widest = min(request.slot_limit.bit_width(), widest_useful)
+  widths = List.filled_by(widest - 1, at => at + 2)
+  best = try widths.min_by(width => Candidate(window_chain(bits, width), request.costs).score)
+  window_chain(bits, best)
+}
+
+fn window_chain(bits: Bits, width: Size) -> Chain {
+  var chain = Chain {}, odd_powers: List<Entry> = [input]
+  squared = chain.square(input, 1)
+  for at in 1..1 << (width - 1) { odd_powers.push(chain.multiply(odd_powers[at - 1], squared)) }
+
+  join_pieces(chain, bits, end => {
+    start = max(end - width, 0)
+    window = bits.word(start) % (u64(1) << (end - start))
+    zeros = window.trailing_zeros()
+    Piece { power: odd_powers[Int(window >> zeros) / 2], shift: start + zeros }
+  })
+}
 
 // Returns the cheapest chain that builds one run of ones, and cuts the exponent into that run and
 // single bits. It takes two slots: one for the run, and one for the total.
