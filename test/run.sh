@@ -33,11 +33,19 @@ for method in 'sliding windows' 'runs of ones' 'continued fractions' 'tuned'; do
 done
 if grep 'broke a rule' reports; then exit 1; fi
 
-# Output that can't be written isn't a success.
-code=0
-"$PROGRAM" 11 --effort 0 > /dev/full 2> err || code=$?
-test "$code" = 3
-grep -q 'the output is incomplete' err
+# Output that can't be written isn't a success, whichever kind it is.
+printf 'square: $to $a\nmultiply: $to $a $b\n' > form
+for arguments in '11 --effort 0' '11 --effort 0 --code form' --help -h '11 --help'; do
+  code=0
+  "$PROGRAM" $arguments > /dev/full 2> err || code=$?
+  test "$code" = 3
+  grep -q 'the output is incomplete' err
+
+  code=0
+  "$PROGRAM" $arguments >&- 2> err || code=$?
+  test "$code" = 3
+  grep -q 'the output is incomplete' err
+done
 
 # A reader that stops early ends it quietly. This report is far more than a pipe holds.
 { "$PROGRAM" 3^41000 --effort 0 --slots 1 2> err || echo $? > code; } | head -n 1 > /dev/null
