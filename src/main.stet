@@ -173,15 +173,24 @@ fn answer(
   sections.join("\n")
 }
 
-fn main() -> u8 {
-  options = cli.read<Options>("powchain") catch e { return cli.report(e) }
-  output = run(options) catch e {
-    return io.report(2, "powchain: {system.unquoted_line(e.message)}")
-  }
-
+// All of the output goes through here. Returns the exit code.
+fn write_output(output: Str) -> u8 {
   io.with_stdout(add => add(output)) catch e {
     return io.report(3, "powchain: the output is incomplete: {e}")
   }
 
   0
+}
+
+fn main() -> u8 {
+  options = cli.read<Options>("powchain", prints_help: false) catch e {
+    if e.reason != :help { return cli.report(e) }
+    return write_output(e.help.map(line => line.unquoted() + "\n").join(""))
+  }
+
+  output = run(options) catch e {
+    return io.report(2, "powchain: {system.unquoted_line(e.message)}")
+  }
+
+  write_output(output)
 }
