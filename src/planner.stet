@@ -303,9 +303,17 @@ fn search(request: Request, effort: Effort) -> List<(Method, Chain?)> {
 
 // A tie goes to the first.
 fn better(take first: Chain?, take second: Chain?, costs: Costs) -> Chain? {
+  // A second proposal never makes a row dearer, or takes its recipe away.
+  claim is_no_dearer(result, old first, costs) and is_no_dearer(result, old second, costs)
+
   some(holder) = first else return second
   some(challenger) = second else return first
   if Candidate(challenger, costs).score < Candidate(holder, costs).score { second } else { first }
+}
+
+spec fn is_no_dearer(kept: Chain?, proposed: Chain?, costs: Costs) -> Bool {
+  some(other) = proposed else return true
+  kept is some(chain) and cost_of(chain.steps, costs) <= cost_of(other.steps, costs)
 }
 
 fn first_chain(ranked: [Table], bits: Bits, request: Request) -> Chain? {
