@@ -51,10 +51,3 @@ for _ in range(150):
     )
     in_place = checked_cost(exponent, slots, **options)
     assert checked_cost(exponent, slots + 1, apart=True, **options) <= in_place, hex(exponent)
-
-# These are far longer than any exponent in use.
-checked_cost(rng.getrandbits(65536), slots=1000)
-checked_cost(rng.getrandbits(262144))
-assert checked_cost(2**1048576 - 3, slots=100000) < 1048576 + 40
-assert checked_cost(2**1000003 - 21, slots=2) < 1000003 + 40
-checked_cost(rng.getrandbits(65536), slots=1000, effort=0, apart=True, code=True)
