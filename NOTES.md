@@ -1,10 +1,7 @@
 # Notes
 
 ## Open questions about the spec
-- **Should `--method` give a recipe that's dearer than square-and-multiply?** Today it doesn't. The
-  ticket gives any row's recipe if it's "usable", and SPEC.md says that no recipe is dearer (rule 4).
-  So `2^300 + 2^255 - 1 --method runs` is refused, though its row has figures: 565 against 555. If a
-  regular recipe is worth that to you, rule 4 needs an exception.
+None.
 
 ## Rules that must always hold
 The first six hold with any of `--code`, `--apart` and `--method`, or none.
@@ -20,6 +17,10 @@ The first six hold with any of `--code`, `--apart` and `--method`, or none.
 9. With `--method`, any recipe that I get, in the report or as code, is the named row's, and has
    that row's figures.
 10. Without `--method`, I get the cheapest recipe in the table that keeps these rules.
+11. At my costs and at any effort, the rows for runs of ones and sliding windows are never dearer
+    than the textbook recipes that fit my slot limit. README.md describes those.
+12. No row is dearer than it was for the same request before the textbook recipes were added, or has
+    lost its recipe.
 
 ## Other rules
 ### Settled by the owner
@@ -30,7 +31,8 @@ The first six hold with any of `--code`, `--apart` and `--method`, or none.
 - **"Plain" square-and-multiply is the left-to-right one:** a squaring for each bit after the first,
   and a multiplication for each one bit after the first.
 - **"Every recipe" means the printed recipe, and not the table's losing rows.** A row may be dearer
-  than square-and-multiply, as runs of ones are for `2^300 + 2^255 - 1`.
+  than square-and-multiply, as runs of ones are for `2^300 + 15`. `--method` refuses such a row,
+  with no exception.
 - **A bug in a search doesn't fail the run,** unless `--method` names that search, which then has no
   recipe. If the cheapest recipe breaks a rule, its row says so, the next cheapest that keeps the
   rules (or the one that `--method` names) is printed, and the exit code is 0. So a script that reads
@@ -55,7 +57,9 @@ The first six hold with any of `--code`, `--apart` and `--method`, or none.
   and the exponent is over 1. The other methods always have one. With `--apart`, those are three
   slots and four.
 - If `--method` names a row with dashes, the reason given is the exponent if no number of slots would
-  help, and otherwise the slot limit.
+  fill the row, and otherwise the slot limit. With more slots, the row may still be too dear.
+- The tuned row is never dearer than those for sliding windows and runs of ones. If tuning does worse,
+  the row has the better of their recipes.
 - With `--code` there's no demonstration, but a bad `--base` or `--modulus` is still refused.
 - A template's key is all that comes before the line's first colon, exactly as written. So an
   indented key or `#`, or a line of spaces, is bad input. A byte order mark at the start of the file
