@@ -7,7 +7,7 @@ import big { Nat }
 import parallel
 import ./candidate { Candidate, Score }
 import ./chain { Chain, Entry, input }
-import ./rules { Request }
+import ./problem { Problem }
 
 // Square-and-multiply is optimal for any exponent with fewer ones than this.
 const min_ones_to_split = 4
@@ -60,33 +60,33 @@ fn divisor_for(n: Nat, trial: Size) -> Nat {
   n.shr(bits / 2).add(Nat.from_u64(u64(trial)))
 }
 
-// Returns the best chain that keeps to the slot limit, of those from this many divisors.
-pub fn best_chain(request: Request, trials: Size) -> Chain? {
-  n = request.exponent
+// Returns the best recipe that keeps to the slot limit, of those from this many divisors.
+pub fn best_split(problem: Problem, trials: Size) -> Candidate? {
+  n = problem.exponent
 
   // Each level halves the bits, so there's nothing to split below this depth.
-  depth = min(max(request.slot_limit - 3, 0) / 2, n.bit_length().bit_width())
+  depth = min(max(problem.slot_limit - 3, 0) / 2, n.bit_length().bit_width())
   nothing: Attempt? = none
   best = try parallel.fold(
     trials,
     parts,
     nothing,
-    (edit best, trial) => keep_better(edit best, attempt(request, trial, depth)),
+    (edit best, trial) => keep_better(edit best, attempt(problem, trial, depth)),
     (edit best, take other) => keep_better(edit best, other),
   )
 
-  split_chain(n, divisor_for(n, best.trial), depth)
+  Candidate(split_chain(n, divisor_for(n, best.trial), depth), problem.costs)
 }
 
 data Attempt { score: Score, trial: Size }
 
 Attempt is Ordered
 
-fn attempt(request: Request, trial: Size, depth: Size) -> Attempt? {
-  k = divisor_for(request.exponent, trial)
-  if k.compare(request.exponent) >= 0 { return none }
-  score = Candidate(split_chain(request.exponent, k, depth), request.costs).score
-  if score.slots <= request.slot_limit { Attempt { score, trial } } else { none }
+fn attempt(problem: Problem, trial: Size, depth: Size) -> Attempt? {
+  k = divisor_for(problem.exponent, trial)
+  if k.compare(problem.exponent) >= 0 { return none }
+  score = Candidate(split_chain(problem.exponent, k, depth), problem.costs).score
+  if score.slots <= problem.slot_limit { Attempt { score, trial } } else { none }
 }
 
 fn keep_better(edit best: Attempt?, other: Attempt?) {

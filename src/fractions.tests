@@ -25,6 +25,6 @@ test "the textbook splits give the shortest chains" {
 test "a repeating pattern is found, even with few slots" {
   // 0xa7 takes 10 steps, and each doubling of the pattern takes its squarings and one more.
   exponent = Nat.parse_radix("a7".repeat(32), 16, 64) else panic("these are hex digits")
-  request = Request { exponent, costs: Costs { square: 1, multiply: 1 }, slot_limit: 3 }
-  expect best_chain(request, 4).map(length) == 10 + 248 + 5
+  problem = Problem(exponent, Costs { square: 1, multiply: 1 }, slot_limit: 3)
+  expect best_split(problem, 4).map(best => length(best.recipe.chain)) == 10 + 248 + 5
 }

@@ -3,6 +3,7 @@ import ./candidate { Candidate }
 import ./chain { Chain, cost_follows_counts, cost_of, has_no_unused_step, square_and_multiply }
 import ./costs { Costs, cost_text }
 import ./fractions
+import ./problem { Problem, fitted_to, problem_for }
 import ./recipe { Recipe }
 import ./rules {
   Request, keeps_apart, keeps_every_rule, keeps_to_slots, never_reads_overwritten, plain_cost,
@@ -10,9 +11,9 @@ import ./rules {
 }
 import ./seeds
 import ./tables { Table }
-import ./terms { Bits }
 import ./textbook
 import ./tuning
+import ./terms { Bits }
 
 pub table Method | title: Str {
   plain          | "square-and-multiply"
@@ -220,29 +221,13 @@ fn find_each(request: Request, effort: Effort) -> List<Finding> {
   claim has_each_method(result)
   claim result.size > 0 and is_valid(result[0], request)
 
-  costs = request.costs
   var findings: List<Finding> = [
     Finding { method: :plain, outcome: :found(plain_candidate(request)) },
   ]
 
-  // A value can be multiplied by itself, so a squaring never has to cost more than that.
-  avoids_squaring = costs.square > costs.multiply
-
-  // The searches plan in place. Keeping a chain's steps apart takes exactly one slot more, unless
-  // it has at most one operation, as it does if there's just one slot.
-  capped = Request {
-    exponent: request.exponent,
-    costs: Costs { ..costs, square: min(costs.square, costs.multiply) },
-    slot_limit: request.slot_limit
-      - if request.is_apart and request.slot_limit > 1 { 1 } else { 0 },
-  }
-
-  for (method, found) in search(capped, effort) {
+  for (method, found) in search(problem_for(request), effort) {
     outcome: Outcome = match found {
-      some(chain) => {
-        cheaper = if avoids_squaring { chain.without_squarings() } else { chain }
-        :found(Candidate(cheaper, costs, request.is_apart))
-      }
+      some(solution) => :found(fitted_to(request, solution))
       none => :nothing
     }
 
@@ -270,14 +255,14 @@ fn plain_candidate(request: Request) -> Candidate {
   Candidate(chain, request.costs, request.is_apart)
 }
 
-fn search(request: Request, effort: Effort) -> List<(Method, Chain?)> {
+fn search(problem: Problem, effort: Effort) -> List<(Method, Candidate?)> {
   // Each method after square-and-multiply is there, in order.
   claim result.size == Method.all.size - 1
   claim every at, found in result { Int(found.0) == at + 1 }
 
-  bits = Bits(request.exponent)
-  window_tables = seeds.window_tables(bits, request.slot_limit)
-  windows = seeds.ranked(window_tables, bits, request)
+  Problem { bits, costs, slot_limit, .. } = problem
+  window_tables = seeds.window_tables(bits, slot_limit)
+  windows = seeds.ranked(window_tables, problem)
 
   // Each position in the exponent is tried with each digit. Euclid's algorithm is quadratic.
   table_work = (bits.size + 64) * (windows[0].windows.members.size + 8)
@@ -285,37 +270,43 @@ fn search(request: Request, effort: Effort) -> List<(Method, Chain?)> {
 
   // Tuning gains the most from more trials, so it gets most of the effort.
   run_tables = seeds.run_tables(bits, window_tables, trials(effort, 20 * table_work))
-  runs = seeds.ranked(run_tables, bits, request)
-  split = fractions.best_chain(request, trials(effort, 10 * fraction_work))
-  tuned = tuning.tune(windows, runs, bits, request, trials(effort, table_work))
+  runs = seeds.ranked(run_tables, problem)
+  by_fractions = fractions.best_split(problem, trials(effort, 10 * fraction_work))
 
-  // The textbook's chains don't seed the tuning, since a better start can lead to a worse end.
-  costs = request.costs
-  by_windows = better(first_chain(windows, bits, request), textbook.windows(bits, request), costs)
-  by_runs = better(first_chain(runs, bits, request), textbook.runs(bits, request), costs)
-  [
-    (:windows, by_windows),
-    (:runs, by_runs),
-    (:fractions, split),
-    (:tuned, better(tuned.recipe.chain, better(by_windows, by_runs, costs), costs)),
-  ]
+  // The textbook recipes don't seed the tuning, since a better start can lead to a worse end.
+  by_tuning = tuning.tune(windows, runs, problem, trials(effort, table_work))
+  by_windows = best_of([from_first(windows, problem), textbook.windows(problem)], costs)
+  by_runs = best_of([from_first(runs, problem), textbook.runs(problem)], costs)
+  tuned = best_of([by_tuning, by_windows, by_runs], costs)
+  [(:windows, by_windows), (:runs, by_runs), (:fractions, by_fractions), (:tuned, tuned)]
 }
 
-// A tie goes to the first.
-fn better(take first: Chain?, take second: Chain?, costs: Costs) -> Chain? {
-  // A second proposal never makes a row dearer, or takes its recipe away.
-  claim is_no_dearer(result, old first, costs) and is_no_dearer(result, old second, costs)
-
-  some(holder) = first else return second
-  some(challenger) = second else return first
-  if Candidate(challenger, costs).score < Candidate(holder, costs).score { second } else { first }
+fn from_first(ranked: [Table], problem: Problem) -> Candidate? {
+  ranked.first().map(table => seeds.candidate_from(table, problem))
 }
 
-spec fn is_no_dearer(kept: Chain?, proposed: Chain?, costs: Costs) -> Bool {
+// A tie goes to the earlier proposal.
+fn best_of(take proposals: List<Candidate?>, costs: Costs) -> Candidate? {
+  require proposals.all(proposed => (proposed?.costs else costs) == costs)
+
+  // Another proposal never makes a row dearer, or takes its recipe away.
+  claim every proposed in old proposals { is_no_dearer(result, proposed, costs) }
+
+  var best: Candidate? = none
+  for at, proposed in take proposals {
+    invariant if best is some(holder) { holder.costs == costs }
+    invariant every earlier in (old proposals)[..at] { is_no_dearer(best, earlier, costs) }
+
+    some(challenger) = take proposed else continue
+    if best is some(holder) and holder.score <= challenger.score { continue }
+    best = challenger
+  }
+
+  best
+}
+
+spec fn is_no_dearer(kept: Candidate?, proposed: Candidate?, costs: Costs) -> Bool {
   some(other) = proposed else return true
-  kept is some(chain) and cost_of(chain.steps, costs) <= cost_of(other.steps, costs)
-}
-
-fn first_chain(ranked: [Table], bits: Bits, request: Request) -> Chain? {
-  ranked.first().map(table => table.chain_for(bits, request.costs))
+  kept is some(best)
+    and cost_of(best.recipe.chain.steps, costs) <= cost_of(other.recipe.chain.steps, costs)
 }

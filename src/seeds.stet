@@ -2,7 +2,8 @@
 import parallel
 import random
 import ./candidate { Candidate }
-import ./rules { Request, SlotLimit }
+import ./problem { Problem }
+import ./rules { SlotLimit }
 import ./sequence { Sequence }
 import ./tables { Table, odd_windows }
 import ./terms { Bits }
@@ -93,13 +94,16 @@ fn notable_lengths(bits: Bits) -> List<Size> {
   notable
 }
 
+pub fn candidate_from(table: Table, problem: Problem) -> Candidate {
+  Candidate(table.chain_for(problem.bits, problem.costs), problem.costs)
+}
+
 // Returns the tables whose recipes keep to the slot limit, best first.
-pub fn ranked(tables: [Table], bits: Bits, request: Request) -> List<Table> {
-  costs = request.costs
-  scores = parallel.map(tables, table => Candidate(table.chain_for(bits, costs), costs).score)
+pub fn ranked(tables: [Table], problem: Problem) -> List<Table> {
+  scores = parallel.map(tables, table => candidate_from(table, problem).score)
   var order = List<Size>()
   for index, score in scores {
-    if score.slots <= request.slot_limit { order.push(index) }
+    if score.slots <= problem.slot_limit { order.push(index) }
   }
 
   order.sort_by(index => scores[index])

@@ -3,19 +3,21 @@
 import ./candidate { Candidate }
 import ./chain { Chain, Entry, input }
 import ./costs { Counts }
-import ./rules { Request }
+import ./problem { Problem }
 import ./seeds { min_run_length }
 import ./terms { Bits }
 
 // Returns the best chain of sliding windows. A width of w takes 2^(w - 1) slots: one for each odd
 // power but x, and one for the total.
-pub fn windows(bits: Bits, request: Request) -> Chain? {
+pub fn windows(problem: Problem) -> Candidate? {
+  Problem { bits, costs, slot_limit, .. } = problem
+
   // Any wider, and the table alone has more operations than all of square-and-multiply.
   widest_useful = bits.size.bit_width() + 1
-  widest = min(request.slot_limit.bit_width(), widest_useful)
+  widest = min(slot_limit.bit_width(), widest_useful)
   widths = List.filled_by(widest - 1, at => at + 2)
-  best = try widths.min_by(width => Candidate(window_chain(bits, width), request.costs).score)
-  window_chain(bits, best)
+  best = try widths.min_by(width => Candidate(window_chain(bits, width), costs).score)
+  Candidate(window_chain(bits, best), costs)
 }
 
 fn window_chain(bits: Bits, width: Size) -> Chain {
@@ -33,8 +35,9 @@ fn window_chain(bits: Bits, width: Size) -> Chain {
 
 // Returns the cheapest chain that builds one run of ones, and cuts the exponent into that run and
 // single bits. It takes two slots: one for the run, and one for the total.
-pub fn runs(bits: Bits, request: Request) -> Chain? {
-  if request.slot_limit < 2 { return none }
+pub fn runs(problem: Problem) -> Candidate? {
+  Problem { bits, costs, slot_limit, .. } = problem
+  if slot_limit < 2 { return none }
 
   // For each length, how many pieces of that many ones the exponent is cut into.
   lengths = bits.run_lengths()
@@ -50,7 +53,7 @@ pub fn runs(bits: Bits, request: Request) -> Chain? {
   for length in min_run_length..pieces.size {
     first = if length <= lengths[0] { length } else { 1 }
     to_build = length.bit_width() + u64(length).count_ones() - 2
-    cost = request.costs.of_counts(Counts {
+    cost = costs.of_counts(Counts {
       squarings: length - 1 + bits.size - first,
       multiplications: to_build + ones - 1 - pieces[length] * (length - 1),
     })
@@ -58,7 +61,7 @@ pub fn runs(bits: Bits, request: Request) -> Chain? {
     if cost < best_cost { (best, best_cost) = (length, cost) }
   }
 
-  best.map(length => run_chain(bits, length))
+  best.map(length => Candidate(run_chain(bits, length), costs))
 }
 
 fn run_chain(bits: Bits, length: Size) -> Chain {

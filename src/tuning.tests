@@ -1,6 +1,7 @@
 import ./costs { Costs }
 import ./formula
 import ./model { Shape, exponent_in_slots, exponent_with, uses_every_step }
+import ./terms { Bits }
 
 const unit_costs = Costs { square: 1, multiply: 1 }
 
@@ -12,14 +13,13 @@ test "a walk keeps the exponent and the limit, and never ends dearer than it beg
   slot_limit: FewSlots,
   seed: Int,
 ) {
-  request = Request { exponent: exponent_with(shape), costs, slot_limit }
-  bits = Bits(request.exponent)
+  problem = Problem(exponent_with(shape), costs, slot_limit)
   var rng = random.new(seed)
-  best = anneal(Table {}, bits, request, 30, edit rng)
-  expect exponent_in_slots(best.recipe) == request.exponent
+  best = anneal(Table {}, problem, 30, edit rng)
+  expect exponent_in_slots(best.recipe) == problem.exponent
   expect best.recipe.slot_count() <= slot_limit
   expect uses_every_step(best.recipe.chain)
-  expect best.score <= Candidate(Table {}.chain_for(bits, costs), costs).score
+  expect best.score <= Candidate(Table {}.chain_for(problem.bits, costs), costs).score
 }
 
 test "every table on an unguided walk reaches the exponent" (shape: Shape, seed: Int) {
@@ -36,6 +36,6 @@ test "every table on an unguided walk reaches the exponent" (shape: Shape, seed:
 
 test "from an empty table, it finds the best known chain for 2^127 - 1" {
   // 127 itself takes 10 steps, so this takes 126 squarings and 10 multiplications.
-  request = Request { exponent: formula.parse("2^127 - 1"), costs: unit_costs, slot_limit: 3 }
-  expect tune([Table {}], [], Bits(request.exponent), request, 2000).score.cost == 136
+  problem = Problem(formula.parse("2^127 - 1"), unit_costs, slot_limit: 3)
+  expect tune([Table {}], [], problem, 2000).score.cost == 136
 }
