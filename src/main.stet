@@ -3,6 +3,7 @@ import big { Nat }
 import cli
 import io
 import system
+import ./budget { Effort }
 import ./code { code_text }
 import ./costs { Cost, Costs }
 import ./demonstration
@@ -16,16 +17,16 @@ type CostOption = Cost where 0 <= it <= 1_000_000, "must be from 0 to 1000000"
 
 // Finds a short sequence of squarings and multiplications that raises x to a fixed power.
 data Options {
-  exponent: Text?,               // as in 65537, 0xffed or "2^255 - 21"; standard input if left out
-  slots: SlotLimit = 8,          // how many values may be stored at once, apart from x
-  square: CostOption = 1,        // the cost of one squaring
-  multiply: CostOption = 1,      // the cost of one multiplication
-  effort: planner.Effort = 100,  // how long to search; 100 takes about a second
-  base: Text = "3",              // the x to demonstrate the recipe on
-  modulus: Text = "2^521 - 1",   // the demonstration's modulus
-  apart: Bool = false,           // plan for routines that can't write over their own input
-  code: cli.File?,               // print only the recipe, as code from this template
-  method: Method?,               // use this method's recipe, and not the cheapest
+  exponent: Text?,              // as in 65537, 0xffed or "2^255 - 21"; standard input if left out
+  slots: SlotLimit = 8,         // how many values may be stored at once, apart from x
+  square: CostOption = 1,       // the cost of one squaring
+  multiply: CostOption = 1,     // the cost of one multiplication
+  effort: Effort = 100,         // how long to search; 100 takes about a second
+  base: Text = "3",             // the x to demonstrate the recipe on
+  modulus: Text = "2^521 - 1",  // the demonstration's modulus
+  apart: Bool = false,          // plan for routines that can't write over their own input
+  code: cli.File?,              // print only the recipe, as code from this template
+  method: Method?,              // use this method's recipe, and not the cheapest
 }
 
 Options is cli.Cli {
@@ -101,7 +102,7 @@ fn run(options: Options) -> Text fails BadInput {
 
 fn answer(
   request: Request,
-  effort: planner.Effort,
+  effort: Effort,
   method: Method?,
   base: Nat,
   modulus: Nat,

@@ -1,4 +1,5 @@
 // Tries each method on a request, and picks the cheapest recipe, or the one that the user names.
+import ./budget { Effort }
 import ./candidate { Candidate }
 import ./chain { Chain, cost_follows_counts, cost_of, has_no_unused_step, square_and_multiply }
 import ./costs { Costs, cost_text }
@@ -31,13 +32,6 @@ pub type Outcome =
 pub data Finding { method: Method, outcome: Outcome }
 
 pub data Plan { findings: List<Finding>, method: Method, recipe: Recipe }
-
-// How hard to search. The time grows in proportion, and effort 100 takes about a second.
-pub type Effort = Int where 0 <= it <= 1_000_000
-
-// Returns how many trials the effort pays for, if each is this much work. Work is counted and never
-// timed, so that a request always gives the same recipe.
-fn trials(effort: Effort, work_each: Int) -> Size { 4 + effort * 5_000_000 / work_each }
 
 pub fn plan(request: Request, effort: Effort) -> Plan {
   require not request.exponent.is_zero()
@@ -263,18 +257,12 @@ fn search(problem: Problem, effort: Effort) -> List<(Method, Candidate?)> {
   Problem { bits, costs, slot_limit, .. } = problem
   window_tables = seeds.window_tables(bits, slot_limit)
   windows = seeds.ranked(window_tables, problem)
-
-  // Each position in the exponent is tried with each digit. Euclid's algorithm is quadratic.
-  table_work = (bits.size + 64) * (windows[0].windows.members.size + 8)
-  fraction_work = (bits.size + 64) * (bits.size / 256 + 16)
-
-  // Tuning gains the most from more trials, so it gets most of the effort.
-  run_tables = seeds.run_tables(bits, window_tables, trials(effort, 20 * table_work))
-  runs = seeds.ranked(run_tables, problem)
-  by_fractions = fractions.best_split(problem, trials(effort, 10 * fraction_work))
+  trials = budget.trials_for(effort, bits.size, windows[0].windows.members.size)
+  runs = seeds.ranked(seeds.run_tables(bits, window_tables, trials.runs), problem)
+  by_fractions = fractions.best_split(problem, trials.fractions)
 
   // The textbook recipes don't seed the tuning, since a better start can lead to a worse end.
-  by_tuning = tuning.tune(windows, runs, problem, trials(effort, table_work))
+  by_tuning = tuning.tune(windows, runs, problem, trials.tuning)
   by_windows = best_of([from_first(windows, problem), textbook.windows(problem)], costs)
   by_runs = best_of([from_first(runs, problem), textbook.runs(problem)], costs)
   tuned = best_of([by_tuning, by_windows, by_runs], costs)
