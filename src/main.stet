@@ -8,7 +8,8 @@ import ./code { code_text }
 import ./costs { Cost, Costs }
 import ./demonstration
 import ./formula
-import ./planner { Method }
+import ./methods { Method, is_priced_at }
+import ./planner
 import ./report
 import ./rules { Request, SlotLimit, keeps_every_rule }
 import ./template { Template }
@@ -129,7 +130,7 @@ fn answer(
     planner.plan(request, effort).recipe_for(method) == recipe
   }
 
-  claim before report.comparison_text(shown) { planner.is_priced_at(shown.findings, request.costs) }
+  claim before report.comparison_text(shown) { is_priced_at(shown.findings, request.costs) }
 
   // Naming a method changes no row, and makes that method's row the chosen one.
   claim before report.comparison_text(shown) {

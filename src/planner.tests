@@ -1,11 +1,11 @@
 import ./chain { Chain, Step }
-import ./costs { Counts }
+import ./costs { Costs, Counts }
 import ./formula
+import ./methods { plain_candidate }
 import ./model {
   Shape, exponent_in_slots, exponent_with, from_binary, nat, run_by_hand, uses_every_step,
   windows_by_hand, works_in_place,
 }
-import ./terms { Bits }
 
 const unit_costs = Costs { square: 1, multiply: 1 }
 

@@ -5,11 +5,12 @@ import big { Nat }
 import unicode
 import ./chain { cost_follows_counts, cost_of, multiplications_in, squarings_in }
 import ./costs { Costs, cost_text }
+import ./methods { Finding }
 import ./notation {
   assignment_at, held_by_reader, reached_by_reader, read_assignment, read_return, read_slot,
   read_squaring, spells, words_of,
 }
-import ./planner { Finding, Plan }
+import ./planner { Plan }
 import ./recipe { Recipe, Slot }
 import ./rules {
   Request, held, is_intact, keeps_to_slots, never_reads_overwritten, reached, slot_of,

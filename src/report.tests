@@ -1,6 +1,5 @@
 import ./candidate { Candidate }
 import ./chain { Chain }
-import ./planner { Finding }
 import ./recipe { assign_slots }
 
 fn brief_of_hex(digits: Str) -> Text {
