@@ -17,7 +17,7 @@ test "any split reaches the exponent, in three slots and two more for each level
   expect assign_slots(chain).slot_count() <= 3 + 2 * depth
 }
 
-test "the textbook splits give the shortest chains" {
+test "the well-known splits give the shortest chains" {
   expect length(split_chain(nat(15), nat(3), 0)) == 5
   expect length(split_chain(nat(23), nat(5), 0)) == 6
 }

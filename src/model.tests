@@ -120,8 +120,8 @@ fn with_pieces(table: Counts, pieces: [Str]) -> Counts {
   }
 }
 
-// Counts the operations of the owner's recipe with a run of k ones, for these binary digits.
-pub fn run_by_hand(digits: Str, k: Size) -> Counts {
+// Counts the operations of the textbook recipe with a run of k ones, for these binary digits.
+pub fn textbook_run_counts(digits: Str, k: Size) -> Counts {
   var table = Counts {}, built = 1
   for bit in k.to_radix(2, 1).bytes[1..] {
     table.squarings += built
@@ -146,7 +146,7 @@ pub fn run_by_hand(digits: Str, k: Size) -> Counts {
 }
 
 // Counts the operations of textbook sliding windows of this width, for these binary digits.
-pub fn windows_by_hand(digits: Str, width: Size) -> Counts {
+pub fn textbook_window_counts(digits: Str, width: Size) -> Counts {
   var pieces = List<Str>(), rest = digits
   while not rest.is_empty() {
     var size = if rest.starts_with("1") { min(width, rest.size) } else { 1 }

@@ -167,7 +167,8 @@ pub fn Plan.pick(edit self, method: Method, request: Request) {
   @method = method
 }
 
-// Blames the slots only if more of them would help.
+// Blames the slots only if more of them would fill the row. Its recipe may then still be refused as
+// too dear, as runs of ones are for 2^300 + 15.
 fn why_nothing(method: Method, request: Request) -> NoRecipe {
   match method {
     :runs if not seeds.has_notable_run(Bits(request.exponent)) => :no_long_run

@@ -3,8 +3,8 @@ import ./costs { Costs, Counts }
 import ./formula
 import ./methods { plain_candidate }
 import ./model {
-  Shape, exponent_in_slots, exponent_with, from_binary, nat, run_by_hand, uses_every_step,
-  windows_by_hand, works_in_place,
+  Shape, exponent_in_slots, exponent_with, from_binary, nat, textbook_run_counts, uses_every_step,
+  textbook_window_counts, works_in_place,
 }
 
 const unit_costs = Costs { square: 1, multiply: 1 }
@@ -109,7 +109,7 @@ fn Plan.row_cost(self, method: Method) -> Int {
   best.score.cost
 }
 
-test "runs of ones are never dearer than a recipe by hand, with a run of any length" (
+test "runs of ones are never dearer than the textbook recipe, with a run of any length" (
   stretches: Stretches,
   costs: Costs,
   spare: FewSlots,
@@ -119,13 +119,13 @@ test "runs of ones are never dearer than a recipe by hand, with a run of any len
   found = plan(request_for(digits, costs, 1 + spare, is_apart), 0)
   for k in 4..=digits.size {
     if not digits.contains("1".repeat(k)) { break }
-    expect found.row_cost(:runs) <= costs.of_counts(run_by_hand(digits, k))
+    expect found.row_cost(:runs) <= costs.of_counts(textbook_run_counts(digits, k))
   }
 }
 
 type Width = Size where 2 <= it <= 12
 
-test "sliding windows are never dearer than the textbook's, at any width that fits" (
+test "sliding windows are never dearer than the textbook recipe, at any width that fits" (
   stretches: Stretches,
   costs: Costs,
   widest: Width,
@@ -134,7 +134,7 @@ test "sliding windows are never dearer than the textbook's, at any width that fi
   digits = binary_digits(stretches)
   found = plan(request_for(digits, costs, 1 << (widest - 1), is_apart), 0)
   for width in 2..=widest {
-    expect found.row_cost(:windows) <= costs.of_counts(windows_by_hand(digits, width))
+    expect found.row_cost(:windows) <= costs.of_counts(textbook_window_counts(digits, width))
   }
 }
 
@@ -187,6 +187,12 @@ test "a run that isn't on top fits in two slots too" {
 
   // A run of 85 takes 9 multiplications, and is used 3 times.
   expect plan(request, 0).recipe.chain.counts().multiplications == 9 + 3
+}
+
+test "with two slots, tuning starts from a lean run table, and beats the textbook recipe" {
+  // Without `lean_run_tables`, or if they shared their squarings, both rows would cost 187.
+  expect length_by(:runs, "2^166 + 2^52 - 21", 2, effort: 2) == 187
+  expect length_by(:tuned, "2^166 + 2^52 - 21", 2, effort: 2) == 186
 }
 
 fn counts_at(exponent: Int, square: Int, multiply: Int) -> Counts {

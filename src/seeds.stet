@@ -50,6 +50,10 @@ pub fn run_tables(bits: Bits, windows: [Table], most: Size) -> List<Table> {
 }
 
 // Returns a table for each notable run by itself, built by doubling. Each fits in two slots.
+//
+// `textbook.runs` has a recipe with one run too, but it has no table, so it can't replace these.
+// Tuning starts from tables, and with few slots these may be the only ones with a run that fit.
+// They also win a tie with the textbook recipe, so the row for runs of ones may print one of them.
 fn lean_run_tables(bits: Bits) -> List<Table> {
   top_length = bits.run_lengths()[0]
   notable_lengths(bits).map(length => {

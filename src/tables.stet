@@ -11,7 +11,11 @@ pub data Table {
   windows: Sequence = Sequence(),
   runs: Sequence = Sequence(),
   is_lazy: Bool = false,  // compute each member when it's first needed, which may save slots
-  shares_squarings: Bool = true,  // keep a squared value in its slot, so as not to square it again
+
+  // Keeps a squared value in its slot, so as not to square it again. Only `lean_run_tables` in
+  // seeds.stet turns this off, to save that slot, and the tables that are tuned from those inherit
+  // it.
+  shares_squarings: Bool = true,
 }
 
 // Returns the table 1, 3, 5 and so on, with this many digits apart from 1.

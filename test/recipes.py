@@ -33,7 +33,7 @@ for exponent, length in [
 # With free squarings, as in a binary field, this is the Itoh-Tsujii inversion.
 assert checked_cost(2**163 - 2, square="0") == 9
 
-# These are the costs of recipes that were written by hand.
+# These are the costs of the textbook recipes.
 assert checked_cost(5 * 2**248 - 3, method="runs") <= 291
 assert checked_cost(2**251 + 17 * 2**192 - 1, slots=3, apart=True, method="runs", code=True) <= 283
 assert checked_cost(2**12730 - 2**279 - 1, slots=2, square="0") <= 88
