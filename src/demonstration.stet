@@ -3,8 +3,18 @@ import big { Nat }
 import ./recipe { Recipe }
 import ./rules { held, reached, slot_of }
 
+// Follows a recipe for this exponent, and compares the result with a direct modular power.
+pub fn checked_power(recipe: Recipe, exponent: Nat, base: Nat, modulus: Nat) -> Nat {
+  power = follow(recipe, base, modulus)
+  if big.pow_mod(base, exponent, modulus) != power {
+    panic("the recipe disagrees with a direct modular power")
+  }
+
+  power
+}
+
 // Returns what the recipe makes of the base, using just the slots that the recipe names.
-pub fn follow(recipe: Recipe, base: Nat, modulus: Nat) -> Nat {
+fn follow(recipe: Recipe, base: Nat, modulus: Nat) -> Nat {
   require not modulus.is_zero()
   claim result.value() == residue(base.value(), reached(recipe), modulus.value())
 

@@ -9,7 +9,7 @@ import ./costs { Cost, Costs }
 import ./demonstration
 import ./formula
 import ./methods { Method, is_priced_at }
-import ./planner
+import ./planner { Plan }
 import ./report
 import ./rules { Request, SlotLimit, keeps_every_rule }
 import ./template { Template }
@@ -66,27 +66,21 @@ fn read_template(file: cli.File) -> Template {
   template.parse(text) catch e { fail BadInput { message: "in the template, {e.message()}" } }
 }
 
-fn run(options: Options) -> Text fails BadInput {
-  // The limits, the costs and the method are the user's own.
-  claim before answer(asked, _, _, _, _, _) {
-    asked.slot_limit == options.slots
-      and asked.is_apart == options.apart
-      and asked.costs.square == options.square.units
-      and asked.costs.multiply == options.multiply.units
-  }
+// All that the user gave, once it has been read.
+data Job {
+  request: Request,
+  effort: Effort,
+  method: Method?,
+  base: Nat,
+  modulus: Nat,
+  template: Template?,
+}
 
-  claim before answer(_, _, method, _, _, _) { method == options.method }
-
-  // Each number is the one that was read for it.
-  claim before answer(asked, _, _, x, m, _) {
-    read_exponent returned asked.exponent
-      and read_number(text: options.base) returned x
-      and read_positive(text: options.modulus) returned m
-  }
-
+fn read_job(options: Options) -> Job {
+  // If several inputs are bad, this order decides which one is reported.
   base = read_number("base", options.base)
   modulus = read_positive("modulus", options.modulus)
-  form: Template? = if options.code is some(file) { read_template(file) } else { none }
+  template: Template? = if options.code is some(file) { read_template(file) } else { none }
   request = Request {
     exponent: read_exponent(options),
     costs: Costs { square: options.square.units, multiply: options.multiply.units },
@@ -98,79 +92,93 @@ fn run(options: Options) -> Text fails BadInput {
     fail BadInput { message: "with --apart, an exponent over 2 needs at least 2 slots" }
   }
 
-  answer(request, options.effort, options.method, base, modulus, form)
+  Job { request, effort: options.effort, method: options.method, base, modulus, template }
 }
 
-fn answer(
-  request: Request,
-  effort: Effort,
-  method: Method?,
-  base: Nat,
-  modulus: Nat,
-  form: Template?,
-) -> Text {
-  proved require request.has_enough_slots()
+fn run(options: Options) -> Text fails BadInput {
+  // The limits, the costs and the method are the user's own, and each number is the one that was
+  // read for it.
+  claim before answer(job) {
+    job.request.slot_limit == options.slots
+      and job.request.is_apart == options.apart
+      and job.request.costs.square == options.square.units
+      and job.request.costs.multiply == options.multiply.units
+      and job.method == options.method
+      and read_exponent returned job.request.exponent
+      and read_number(text: options.base) returned job.base
+      and read_positive(text: options.modulus) returned job.modulus
+  }
 
-  // The recipe that's printed keeps every rule, and is priced at the user's costs.
+  answer(read_job(options))
+}
+
+fn answer(job: Job) -> Text {
+  proved require job.request.has_enough_slots()
+
+  // The recipe that's printed is the named row's, or else the cheapest. It keeps every rule, and is
+  // priced at the user's costs.
   claim before report.recipe_text(recipe, costs) {
-    keeps_every_rule(recipe, request) and costs == request.costs
+    planner.plan(job.request, job.effort).recipe_for(job.method) == recipe
+      and keeps_every_rule(recipe, job.request)
+      and costs == job.request.costs
   }
 
-  // So does the one that's written as code.
-  claim before code_text(_, recipe, asked) {
-    keeps_every_rule(recipe, request) and asked == request
+  // The same goes for the one that's written as code.
+  claim before code_text(_, recipe, request) {
+    planner.plan(job.request, job.effort).recipe_for(job.method) == recipe
+      and keeps_every_rule(recipe, job.request)
+      and request == job.request
   }
 
-  // It's the same recipe either way: the named row's, or else the cheapest.
-  claim before report.recipe_text(recipe, _) {
-    planner.plan(request, effort).recipe_for(method) == recipe
-  }
-
-  claim before code_text(_, recipe, _) {
-    planner.plan(request, effort).recipe_for(method) == recipe
-  }
-
-  claim before report.comparison_text(shown) { is_priced_at(shown.findings, request.costs) }
-
-  // Naming a method changes no row, and makes that method's row the chosen one.
+  // The rows are at the user's costs. Naming a method changes none, and makes its row the chosen
+  // one.
   claim before report.comparison_text(shown) {
-    shown.findings == planner.plan(request, effort).findings
-      and shown.method == (method else planner.plan(request, effort).method)
+    is_priced_at(shown.findings, job.request.costs)
+      and shown.findings == planner.plan(job.request, job.effort).findings
+      and shown.method == (job.method else planner.plan(job.request, job.effort).method)
+  }
+
+  // The demonstration shows the true power of the user's base.
+  claim before report.demonstration_text(base, modulus, power) {
+    base == job.base
+      and modulus == job.modulus
+      and power.value()
+        == demonstration.residue(base.value(), job.request.exponent.value(), modulus.value())
   }
 
   // Only a named method is refused, and only if its row has no recipe that keeps the rules.
   claim succeeds
-    == (method is none
-      or (planner.plan(request, effort).recipe_for(method) is some(recipe)
-        and keeps_every_rule(recipe, request)))
+    == (job.method is none
+      or (planner.plan(job.request, job.effort).recipe_for(job.method) is some(recipe)
+        and keeps_every_rule(recipe, job.request)))
 
-  // The demonstration shows the true power of the user's base.
-  claim before report.demonstration_text(x, m, shown) {
-    x == base
-      and m == modulus
-      and shown.value()
-        == demonstration.residue(base.value(), request.exponent.value(), modulus.value())
+  plan = plan_for(job)
+  match job.template {
+    some(template) => code_text(template, plan.recipe, job.request)
+    none => report_for(job, plan)
   }
+}
 
-  var plan = planner.plan(request, effort)
-  if method is some(named) {
-    plan.pick(named, request) catch e {
+fn plan_for(job: Job) -> Plan {
+  proved require job.request.has_enough_slots()
+
+  var plan = planner.plan(job.request, job.effort)
+  if job.method is some(named) {
+    plan.pick(named, job.request) catch e {
       fail BadInput { message: "--method {named.name} has no recipe: {e.message()}" }
     }
   }
 
-  if form is some(given) { return code_text(given, plan.recipe, request) }
+  plan
+}
 
-  power = demonstration.follow(plan.recipe, base, modulus)
-  if big.pow_mod(base, request.exponent, modulus) != power {
-    panic("the recipe disagrees with a direct modular power")
-  }
-
+fn report_for(job: Job, plan: Plan) -> Text {
+  power = demonstration.checked_power(plan.recipe, job.request.exponent, job.base, job.modulus)
   sections = [
-    report.request_text(request),
+    report.request_text(job.request),
     report.comparison_text(plan),
-    report.recipe_text(plan.recipe, request.costs),
-    report.demonstration_text(base, modulus, power),
+    report.recipe_text(plan.recipe, job.request.costs),
+    report.demonstration_text(job.base, job.modulus, power),
   ]
   sections.join("\n")
 }
