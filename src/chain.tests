@@ -1,4 +1,5 @@
-import ./model { Draw, Shape, chain_from, exponent_reached, exponent_with, nat, uses_every_step }
+import ./model { exponent_reached, uses_every_step }
+import ./samples { Draw, Shape, chain_from, exponent_with, nat }
 
 expect square_and_multiply(nat(1)).steps == []
 expect square_and_multiply(nat(0b1001_00)).steps == [:square(0, 3), :multiply(1, 0), :square(2, 2)]

@@ -1,7 +1,8 @@
 import ./chain { Chain, square_and_multiply }
 import ./formula
-import ./model { Draw, chain_from, exponent_reached, nat }
+import ./model { exponent_reached }
 import ./recipe { assign_slots }
+import ./samples { Draw, chain_from, nat }
 
 test "any recipe agrees with the library's power" (draws: List<Draw>, base: Nat, modulus: Nat) {
   if modulus.is_zero() { return }

@@ -1,4 +1,4 @@
-import ./model { Shape, exponent_with }
+import ./samples { Shape, exponent_with }
 
 fn outcome(text: Str) -> Text {
   value = parse(text) catch e { return "{e.column}: {e.message}" }

@@ -1,6 +1,6 @@
-import ./costs { Costs }
-import ./model { Shape, exponent_reached, exponent_with, nat, uses_every_step }
+import ./model { exponent_reached, uses_every_step }
 import ./recipe { assign_slots }
+import ./samples { Shape, exponent_with, nat, unit_costs }
 
 fn length(chain: Chain) -> Int { chain.counts().squarings + chain.counts().multiplications }
 
@@ -25,6 +25,6 @@ test "the well-known splits give the shortest chains" {
 test "a repeating pattern is found, even with few slots" {
   // 0xa7 takes 10 steps, and each doubling of the pattern takes its squarings and one more.
   exponent = Nat.parse_radix("a7".repeat(32), 16, 64) else panic("these are hex digits")
-  problem = Problem(exponent, Costs { square: 1, multiply: 1 }, slot_limit: 3)
+  problem = Problem(exponent, unit_costs, slot_limit: 3)
   expect best_split(problem, 4).map(best => length(best.recipe.chain)) == 10 + 248 + 5
 }

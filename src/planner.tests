@@ -3,11 +3,9 @@ import ./costs { Costs, Counts }
 import ./formula
 import ./methods { plain_candidate }
 import ./model {
-  Shape, exponent_in_slots, exponent_with, from_binary, nat, textbook_run_counts, uses_every_step,
-  textbook_window_counts, works_in_place,
+  exponent_in_slots, textbook_run_counts, textbook_window_counts, uses_every_step, works_in_place,
 }
-
-const unit_costs = Costs { square: 1, multiply: 1 }
+import ./samples { Shape, exponent_with, fifteen, from_binary, nat, unit_costs }
 
 // States each rule afresh for every method's recipe, including those that lose.
 fn expect_rules_hold(request: Request) {
@@ -226,7 +224,6 @@ fn Plan.rejected(self) -> List<Method> {
   @findings.filter(each => each.outcome is :rejected).map(each => each.method)
 }
 
-const fifteen: List<Step> = [:square(0, 1), :multiply(1, 0), :square(2, 2), :multiply(3, 2)]
 const sixteen: List<Step> = [:square(0, 4)]
 
 test "a cheaper recipe that breaks a rule gives way to the next best" {

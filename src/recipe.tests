@@ -1,5 +1,6 @@
 import ./chain { square_and_multiply }
-import ./model { Draw, Shape, chain_from, exponent_in_slots, exponent_reached, exponent_with }
+import ./model { exponent_in_slots, exponent_reached }
+import ./samples { Draw, Shape, chain_from, exponent_with }
 
 test "the slots give the same power as the chain" (draws: List<Draw>) {
   chain = chain_from(draws)

@@ -1,6 +1,7 @@
 import ./candidate { Candidate }
 import ./chain { Chain }
 import ./recipe { assign_slots }
+import ./samples { fifteen, unit_costs }
 
 fn brief_of_hex(digits: Str) -> Text {
   brief(Nat.parse_radix(digits, 16, 99) else panic("not hex"))
@@ -17,7 +18,7 @@ test brief_of_hex {
 }
 
 test "a recipe is printed a step to a line" {
-  chain = Chain { steps: [:square(0, 1), :multiply(1, 0), :square(2, 2), :multiply(3, 2)] }
+  chain = Chain { steps: fifteen }
   expect recipe_text(assign_slots(chain), Costs { square: 800, multiply: 1000 }) == """
     Recipe: 3 squarings, 2 multiplications, 2 slots, cost 4.4
       t1 = x^2                 # 2
@@ -29,7 +30,7 @@ test "a recipe is printed a step to a line" {
     """
 }
 
-expect recipe_text(assign_slots(Chain {}), Costs { square: 1, multiply: 1 })
+expect recipe_text(assign_slots(Chain {}), unit_costs)
   == "Recipe: 0 squarings, 0 multiplications, 0 slots, cost 0\n  return x\n"
 
 test "the table owns up to a recipe that was rejected" {

@@ -1,9 +1,6 @@
 import ./chain { Chain }
-import ./model { nat }
+import ./samples { fifteen, nat, unit_costs }
 
-// The entries are 1, 2, 3, 12 and 15. That's one operation fewer than square-and-multiply takes.
-const fifteen: List<Step> = [:square(0, 1), :multiply(1, 0), :square(2, 2), :multiply(3, 2)]
-const unit_costs = Costs { square: 1, multiply: 1 }
 const no_costs = Costs { square: 0, multiply: 0 }
 
 fn accepts(

@@ -1,8 +1,7 @@
 import ./costs { Counts }
 import ./formula
-import ./model { Shape, exponent_reached, exponent_with, nat, uses_every_step }
-
-const unit_costs = Costs { square: 1, multiply: 1 }
+import ./model { exponent_reached, uses_every_step }
+import ./samples { Shape, exponent_with, nat, unit_costs }
 
 test "any table reaches the exponent, with no unused step" (
   shape: Shape,

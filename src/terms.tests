@@ -1,6 +1,5 @@
-import ./model { Shape, exponent_with, nat }
+import ./samples { Shape, exponent_with, nat, unit_costs }
 
-const unit_costs = Costs { square: 1, multiply: 1 }
 const free_squarings = Costs { square: 0, multiply: 1 }
 
 fn sum_of(terms: [Term], digits: Digits) -> Nat {

@@ -1,16 +1,16 @@
 import ./costs { Costs }
 import ./formula
-import ./model { Shape, exponent_in_slots, exponent_with, uses_every_step }
+import ./model { exponent_in_slots, uses_every_step }
+import ./samples { Shape, exponent_with, unit_costs }
 import ./terms { Bits }
 
-const unit_costs = Costs { square: 1, multiply: 1 }
-
-type FewSlots = Size where 1 <= it <= 6
+// A short walk from an empty table only meets the limit if that's low.
+type TightLimit = Size where 1 <= it <= 6
 
 test "a walk keeps the exponent and the limit, and never ends dearer than it began" (
   shape: Shape,
   costs: Costs,
-  slot_limit: FewSlots,
+  slot_limit: TightLimit,
   seed: Int,
 ) {
   problem = Problem(exponent_with(shape), costs, slot_limit)
