@@ -2,7 +2,7 @@
 // they check, however alike the two look.
 import big { Nat }
 import ./chain { Chain }
-import ./costs { Counts }
+import ./costs { Costs, Counts }
 import ./recipe { Recipe }
 import ./samples { nat }
 
@@ -66,6 +66,10 @@ pub fn works_in_place(recipe: Recipe) -> Bool {
   }
 
   false
+}
+
+pub fn square_and_multiply_cost(exponent: Nat, costs: Costs) -> Int {
+  (exponent.bit_length() - 1) * costs.square + (exponent.count_ones() - 1) * costs.multiply
 }
 
 // Counts the operations that follow a table's. Start from the first piece's power, square for each

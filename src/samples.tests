@@ -8,6 +8,8 @@ pub const unit_costs = Costs { square: 1, multiply: 1 }
 // The entries are 1, 2, 3, 12 and 15. That's one operation fewer than square-and-multiply takes.
 pub const fifteen: List<Step> = [:square(0, 1), :multiply(1, 0), :square(2, 2), :multiply(3, 2)]
 
+pub type FewSlots = Size where 1 <= it <= 12
+
 pub fn nat(n: Int) -> Nat { Nat.from_u64(u64(n)) }
 
 // The lengths of an exponent's runs, from the top: ones, then zeros, then ones, and so on. Runs of
@@ -23,14 +25,16 @@ pub table Run | length: Size {
 
 pub type Shape = List<Run> where 1 <= it.size <= 24
 
-pub fn exponent_with(shape: Shape) -> Nat {
+pub fn digits_with(shape: Shape) -> Text {
   var digits = ""
   for index, run in shape {
     digits.add((if index % 2 == 0 { "1" } else { "0" }).repeat(run.length))
   }
 
-  from_binary(digits)
+  digits
 }
+
+pub fn exponent_with(shape: Shape) -> Nat { from_binary(digits_with(shape)) }
 
 pub fn from_binary(digits: Str) -> Nat {
   Nat.parse_radix(digits, 2, digits.size) else panic("these are binary digits")
