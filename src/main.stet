@@ -192,7 +192,7 @@ fn write_output(output: Str) -> u8 {
   0
 }
 
-fn main() -> u8 {
+pub fn main() -> u8 {
   options = cli.read<Options>("powchain", prints_help: false) catch e {
     if e.reason != :help { return cli.report(e) }
     return write_output(e.help.map(line => line.unquoted() + "\n").join(""))
