@@ -1,6 +1,6 @@
 // Writing the recipe as code, with --code.
 import server/scenarios { CommandResult }
-import ./helpers { bad_input, run_quickly, run_with_template, with_tool }
+import ./helpers { bad_input, run_quickly, run_with_template, short_routines, with_tool }
 
 const field_routines = """
   # My field routines
@@ -88,6 +88,24 @@ test "apart, the code never uses squares" with scenarios {
       """
     expect run_with_template("9 --apart --slots 2", field_routines)
       == CommandResult { exit_code: 0, stdout }
+  })
+}
+
+test "a template may begin with a byte order mark" with scenarios {
+  with_tool(() => {
+    template = "\u{feff}square: sq($to, $a);\nmultiply: mul($to, $a, $b);\n"
+      + "end: return $result; // x^$exponent\n"
+    expect run_with_template("", template, input: "(0b11 - 0x10 + 5^2) / 4") == CommandResult {
+      exit_code: 0,
+      stdout: "sq(t1, x);\nmul(t1, t1, x);\nreturn t1; // x^0x3\n",
+    }
+  })
+}
+
+test "a bad modulus is refused, though code has no demonstration" with scenarios {
+  with_tool(() => {
+    expect run_with_template("3 --modulus 0", short_routines)
+      == bad_input("the modulus must be at least 1")
   })
 }
 

@@ -13,6 +13,14 @@ test "the exponent may be a formula, and may come from standard input" with scen
   })
 }
 
+test "a formula has to give a whole, positive exponent" with scenarios {
+  with_tool(() => {
+    expect run_quickly("", input: "(2^255 - 19 + 1) / 4")
+      == bad_input("can't read the exponent: the division leaves a remainder, on line 1, column 18")
+    expect run_quickly("2^3-8") == bad_input("the exponent must be at least 1")
+  })
+}
+
 test "a number that's out of range is refused" with scenarios {
   with_tool(() => {
     for arguments in [
@@ -25,6 +33,14 @@ test "a number that's out of range is refused" with scenarios {
       refusal = run_quickly(arguments)
       expect refusal.exit_code == 2 and refusal.stdout == ""
     }
+  })
+}
+
+test "the refusal of a cost gives the limit" with scenarios {
+  with_tool(() => {
+    refusal = run_quickly("5 --multiply 1000000.001")
+    expect refusal.exit_code == 2 and refusal.stdout == ""
+    expect refusal.stderr.contains("must be from 0 to 1000000")
   })
 }
 

@@ -1,5 +1,5 @@
 // The report.
-import server/scenarios
+import server/scenarios { CommandResult }
 import ./helpers { bad_input, run_quickly, with_tool }
 
 test "the whole report" with scenarios {
@@ -75,5 +75,93 @@ test "the recipe is demonstrated on the user's numbers" with scenarios {
       .ends_with("  x       = 2\n  modulus = 1000\n  result  = 24\n")
     expect run_quickly("4").stdout.ends_with("  result  = 81\n")
     expect run_quickly("4 --modulus 0") == bad_input("the modulus must be at least 1")
+  })
+}
+
+test "0^0 is 1, whose recipe has no steps but still reduces the base" with scenarios {
+  with_tool(() => {
+    stdout = """
+      Exponent: 1
+      Costs: 1 to square, 1 to multiply
+      Slot limit: 8
+
+      method                  squarings  multiplications  slots  cost
+      square-and-multiply             0                0      0     0  <- chosen
+      sliding windows                 0                0      0     0
+      runs of ones                    -                -      -     -
+      continued fractions             -                -      -     -
+      tuned windows and runs          0                0      0     0
+
+      Recipe: 0 squarings, 0 multiplications, 0 slots, cost 0
+        return x
+
+      Demonstration, which agrees with a direct modular power:
+        x       = 17
+        modulus = 5
+        result  = 2
+
+      """
+    expect run_quickly("0^0 --base 17 --modulus 5") == CommandResult { exit_code: 0, stdout }
+  })
+}
+
+test "a squaring that's dearer than a multiplication is printed as one" with scenarios {
+  with_tool(() => {
+    stdout = """
+      Exponent: 16
+      Costs: 3 to square, 2 to multiply
+      Slot limit: 8
+
+      method                  squarings  multiplications  slots  cost
+      square-and-multiply             4                0      1    12
+      sliding windows                 0                4      1     8  <- chosen
+      runs of ones                    -                -      -     -
+      continued fractions             0                4      1     8
+      tuned windows and runs          0                4      1     8
+
+      Recipe: 0 squarings, 4 multiplications, 1 slot, cost 8
+        t1 = x * x               # 2
+        t1 = t1 * t1             # 4
+        t1 = t1 * t1             # 8
+        t1 = t1 * t1             # 16
+        return t1
+
+      Demonstration, which agrees with a direct modular power:
+        x       = 3
+        modulus = 1000
+        result  = 721
+
+      """
+    expect run_quickly("16 --square 3 --multiply 2 --modulus 1000")
+      == CommandResult { exit_code: 0, stdout }
+  })
+}
+
+test "any power is 0, modulo 1" with scenarios {
+  with_tool(() => {
+    stdout = """
+      Exponent: 0x10001
+      Costs: 1 to square, 1 to multiply
+      Slot limit: 8
+
+      method                  squarings  multiplications  slots  cost
+      square-and-multiply            16                1      1    17  <- chosen
+      sliding windows                16                1      1    17
+      runs of ones                    -                -      -     -
+      continued fractions            16                1      1    17
+      tuned windows and runs         16                1      1    17
+
+      Recipe: 16 squarings, 1 multiplication, 1 slot, cost 17
+        t1 = x^(2^16)            # 2^16
+        t1 = t1 * x              # 0x10001
+        return t1
+
+      Demonstration, which agrees with a direct modular power:
+        x       = 3
+        modulus = 1
+        result  = 0
+
+      """
+    expect run_quickly("65537 --modulus 1") == CommandResult { exit_code: 0, stdout }
   })
 }
