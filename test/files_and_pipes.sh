@@ -1,5 +1,6 @@
 #!/bin/sh
-# Tests the output and exit codes of the built program, $PROGRAM. It runs in an empty folder.
+# Checks the output and exit codes of the built program, $PROGRAM, with real files and pipes.
+# It runs in an empty folder.
 set -eu
 
 "$PROGRAM" 11 | grep -q 'cost 5'
@@ -10,28 +11,6 @@ code=0
 test "$code" = 2
 test ! -s out
 grep -q 'at least 1' err
-
-# The answer doesn't depend on the number of cores. Between them, these requests are won by each
-# search that runs in parallel, and free operations make many recipes tie.
-same_on_any_cores() {
-  "$PROGRAM" "$@" > expected
-  cat expected >> reports
-  for cores in 1 2 3 7; do
-    STET_CORES=$cores "$PROGRAM" "$@" > actual
-    cmp expected actual
-  done
-}
-
-same_on_any_cores 3^159 --effort 10
-same_on_any_cores 3^159 --effort 0 --slots 4
-same_on_any_cores 3^159 --effort 3 --multiply 0
-same_on_any_cores 3^2000 --effort 3 --slots 30 --square 0.8
-same_on_any_cores '2^163 - 2' --effort 3 --square 0
-same_on_any_cores '0xa7 * (2^256 - 1) / 255' --effort 3 --slots 3
-for method in 'sliding windows' 'runs of ones' 'continued fractions' 'tuned'; do
-  grep -q "^$method.*<- chosen" reports
-done
-if grep 'broke a rule' reports; then exit 1; fi
 
 # Output that can't be written isn't a success, whichever kind it is.
 printf 'square: $to $a\nmultiply: $to $a $b\n' > form

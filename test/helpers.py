@@ -1,4 +1,4 @@
-"""Checks the reports and the code that the built program, $PROGRAM, prints. The scripts share this."""
+"""What the scripts share: running the built program, $PROGRAM, checking what it prints, and drawing requests."""
 import os
 import re
 import subprocess
@@ -85,8 +85,8 @@ def run(command, exponent):
 
 def check_code(command, exponent, lines, totals, has_squares):
     """Checks that --code gives what someone would get by retyping the report's lines."""
-    with open("form.txt", "w") as form:
-        form.write(TEMPLATE + ("squares: sqn $to $a $n" if has_squares else ""))
+    with open("form.txt", "w") as template:
+        template.write(TEMPLATE + ("squares: sqn $to $a $n" if has_squares else ""))
     figures, *code = run(command + ["--code", "form.txt"], exponent).splitlines()
     whole, *counts = figures.split(" ")
     assert whole == hex(exponent) and tuple(map(Fraction, counts)) == totals, counts
@@ -105,8 +105,8 @@ def check_code(command, exponent, lines, totals, has_squares):
     assert code == expected + [ending], command
 
 
-def checked_cost(exponent, slots=8, square="1", multiply="1", effort=100, apart=False, code=False, method=None):
-    """Checks every line of the report, and perhaps of the code, and returns the recipe's cost."""
+def check_report(exponent, slots=8, square="1", multiply="1", effort=100, apart=False, code=False, method=None):
+    """Checks every line of the report, and of the code too if `code` is true. Returns the recipe's cost."""
     command = command_for(apart, slots=slots, square=square, multiply=multiply, effort=effort, method=method)
     request, table, recipe, demonstration = run(command, exponent).split("\n\n")
     summary = f"{request}\n{table}"
@@ -141,3 +141,18 @@ def checked_cost(exponent, slots=8, square="1", multiply="1", effort=100, apart=
         for has_squares in [True, False]:
             check_code(command, exponent, lines, totals, has_squares)
     return totals.cost
+
+
+def draw_exponent(rng, piece_limit):
+    """Returns an exponent made of runs and repeating patterns, with fewer of them than the limit."""
+    count = rng.randrange(piece_limit)
+    pieces = [rng.choice(["1", "0", "10", "110"]) * rng.choice([1, 1, 2, 5, 70]) for _ in range(count)]
+    return int("1" + "".join(pieces), 2)
+
+
+def draw_costs(rng):
+    """Returns the options `square` and `multiply`, which may be free, lopsided or at their limit."""
+    return dict(
+        square=rng.choice(["0", "0.001", "0.8", "1", "3", "1000000"]),
+        multiply=rng.choice(["0", "1", "1", "2.5", "1000000"]),
+    )

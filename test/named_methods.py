@@ -3,7 +3,7 @@
 import random
 import subprocess
 
-from reports import METHODS, checked_cost, command_for, read_table, run
+from helpers import METHODS, check_report, command_for, draw_costs, draw_exponent, read_table, run
 
 
 def opening_and_rows(report):
@@ -20,7 +20,7 @@ def check_each_method(exponent, apart=False, **options):
         named = subprocess.run(command + ["--method", name], input=hex(exponent), capture_output=True, text=True)
         if title in rows and rows[title].cost <= rows["square-and-multiply"].cost:
             assert opening_and_rows(named.stdout) == (opening, rows), named
-            checked_cost(exponent, apart=apart, code=True, method=name, **options)
+            check_report(exponent, apart=apart, code=True, method=name, **options)
             outcomes.append("given")
         else:
             assert (named.returncode, named.stdout) == (2, ""), named
@@ -35,17 +35,9 @@ assert check_each_method(2**300 + 15, slots=2, effort=2) == ["given", "given", "
 
 rng, seen = random.Random(1), set()
 for _ in range(80):
-    pieces = [rng.choice(["1", "0", "10", "110"]) * rng.choice([1, 1, 2, 5, 70]) for _ in range(rng.randrange(12))]
-    apart = rng.choice([False, True])
-    outcomes = check_each_method(
-        int("1" + "".join(pieces), 2),
-        apart,
-        slots=rng.choice([1, 2, 3, 4, 50]) + apart,
-        square=rng.choice(["0", "0.001", "0.8", "1", "3", "1000000"]),
-        multiply=rng.choice(["0", "1", "1", "2.5", "1000000"]),
-        effort=1,
-    )
-    seen.update(outcomes)
+    exponent, apart = draw_exponent(rng, 12), rng.choice([False, True])
+    slots = rng.choice([1, 2, 3, 4, 50]) + apart
+    seen.update(check_each_method(exponent, apart, slots=slots, effort=1, **draw_costs(rng)))
 assert seen == {"given", "dashes", "dear"}
 
 # This is far longer than any exponent in use.

@@ -1,6 +1,6 @@
 #!/usr/bin/env python3
 """Checks that no row of the built program, $PROGRAM, is dearer than it has been, or has lost its recipe."""
-from reports import METHODS, command_for, read_table, run
+from helpers import METHODS, command_for, read_table, run
 
 # The costs are for the rows after square-and-multiply. A change to the tables that tuning starts
 # from is the likeliest way to raise one.
